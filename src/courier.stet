@@ -36,17 +36,87 @@ pub type Refusal =
   | already_served(Customer)
 
 pub fn Courier.new(palace: Palace) -> Courier {
+  claim result.position == palace.kitchen and result.soup is :in_bowl
+  claim every customer in 0..max_customers {
+    result.is_waiting[customer] == palace.has_customer(customer)
+  }
+
   var is_waiting = [false; max_customers]
   for customer in 0..max_customers { is_waiting[customer] = palace.has_customer(customer) }
   Courier { position: palace.kitchen, soup: :in_bowl, is_waiting }
 }
 
-pub fn Courier.is_finished(self) -> Bool { not @is_waiting.has(true) }
+pub fn Courier.is_finished(self) -> Bool {
+  claim result == every customer in 0..max_customers { not @is_waiting[customer] }
+
+  not @is_waiting.has(true)
+}
 
 // Soup that lands anywhere else is lost, even if the courier is there too.
 pub fn is_open_floor(tile: Tile) -> Bool { tile is :floor | :kitchen | :trampoline(_) }
 
 pub fn step(palace: Palace, courier: Courier, move: Move) -> Turn {
+  // Whatever the courier does, the marker stays put and counts down by one. Then the soup lands on
+  // it, and is caught exactly when the courier is there, on open floor.
+  claim if succeeds and courier.soup is :flying(flight) {
+    if flight.moves_left > 1 {
+      result.event is :nothing
+        and result.courier.soup is :flying(next)
+        and next.landing == flight.landing
+        and next.moves_left == flight.moves_left - 1
+    } else if result.courier.position == flight.landing
+        and palace.tile(flight.landing) is :floor | :kitchen | :trampoline(_) {
+      result.event == :caught(flight) and result.courier.soup is :in_bowl
+    } else {
+      result.event == :spilled(flight.landing) and result.courier.soup is :spilled
+    }
+  }
+
+  // Soup leaves the bowl exactly when it's carried onto a trampoline, and then it has a marker.
+  claim if succeeds and courier.soup is :in_bowl {
+    if result.courier.position != courier.position
+        and palace.tile(result.courier.position) is :trampoline(_) {
+      result.courier.soup is :flying(flight) and result.event == :threw(flight)
+    } else {
+      result.courier.soup is :in_bowl
+    }
+  }
+
+  // Spilled soup is only replaced in the kitchen.
+  claim if succeeds and courier.soup is :spilled {
+    result.courier.soup
+      == if result.courier.position == palace.kitchen { :in_bowl } else { :spilled }
+  }
+
+  // A move goes straight, for one tile at most or two in a sprint, and crosses nothing in its way.
+  claim if succeeds and result.courier.position != courier.position {
+    move is :walk(direction) | :sprint(direction)
+      and lets_through(palace.tile(courier.position.toward(direction)), courier.soup)
+      and (result.courier.position == courier.position.toward(direction)
+        or (move is :sprint(_)
+          and courier.soup is not :in_bowl
+          and result.courier.position == courier.position.toward(direction, 2)
+          and lets_through(palace.tile(result.courier.position), courier.soup)))
+  }
+
+  // Waiting is never refused, and nor is a step onto a tile that lets the courier through.
+  claim if move is :wait { succeeds }
+  claim if move is :walk(direction)
+      and lets_through(palace.tile(courier.position.toward(direction)), courier.soup) {
+    succeeds and result.courier.position == courier.position.toward(direction)
+  }
+
+  // A customer stops waiting exactly when a courier with a full bowl walks into them.
+  claim if succeeds {
+    every customer in 0..max_customers {
+      result.courier.is_waiting[customer]
+        == (courier.is_waiting[customer]
+          and not (courier.soup is :in_bowl
+            and move is :walk(direction)
+            and palace.tile(courier.position.toward(direction)) == :customer(customer)))
+    }
+  }
+
   match courier.soup {
     :in_bowl => carry(palace, courier, move)
     :flying(flight) => {
@@ -62,6 +132,14 @@ pub fn step(palace: Palace, courier: Courier, move: Move) -> Turn {
         Turn { courier: Courier { ..courier, position }, event: :nothing }
       }
     }
+  }
+}
+
+spec fn lets_through(tile: Tile, soup: Soup) -> Bool {
+  match tile {
+    :floor | :kitchen | :trampoline(_) => true
+    :hatch | :gargoyle => soup is not :in_bowl
+    :wall | :sea | :customer(_) => false
   }
 }
 
@@ -130,5 +208,30 @@ fn fall(palace: Palace, flight: Flight, position: Point) -> (Soup, Event) {
     (:in_bowl, :caught(flight))
   } else {
     (:spilled, :spilled(flight.landing))
+  }
+}
+
+// The claims on `step` are about one move. This is the marker's whole promise: after any moves that
+// are fewer than it showed, the soup is still in the air, and the move that it named lands it
+// there.
+pub fn keeps_promise(palace: Palace, start: Courier, promised: Flight, route: [Move]) -> Bool {
+  require start.soup == :flying(promised), route.size == promised.moves_left, route.size > 0
+  claim if succeeds { result }
+
+  var courier = start
+  for made, move in route[..route.size - 1] {
+    invariant courier.soup is :flying(flight)
+      and flight.landing == promised.landing
+      and flight.moves_left == promised.moves_left - made
+
+    turn = step(palace, courier, move)
+    if turn.event is not :nothing { return false }
+    courier = turn.courier
+  }
+
+  match step(palace, courier, route[route.size - 1]).event {
+    :caught(flight) => flight.landing == promised.landing
+    :spilled(point) => point == promised.landing
+    else => false
   }
 }
