@@ -1,0 +1,47 @@
+import ./sketch { sketch }
+
+fn best(rows: [Str]) -> Text? {
+  drawn = sketch(rows)
+  best_route(drawn, Courier.new(drawn)).map(route => routes.spell(route))
+}
+
+expect best(["K..a"]) == "ddd"
+expect best(["K4.#..a", "...G..#"]) == "dsDDwd"
+
+test "there's no route if the soup can't get across, or can't be reached in time" {
+  expect best(["KG.a"]) is none
+  expect best(["K2#.a", "..#..", "..G.."]) is none
+}
+
+test "the rival follows the ticket, even when another order is shorter" {
+  drawn = sketch(["b.K....a"])
+  expect rival_route(drawn).map(route => routes.spell(route)) == "dddddaaaaaa"
+  expect best(["b.K....a"]) == "aadddddd"
+}
+
+// Tries every move from every state, one move at a time, with no shortcuts.
+fn fewest_moves(drawn: Palace) -> Int? {
+  var states = Set.of([Courier.new(drawn)]), moves = 0
+  while not states.keys().any(state => state.is_finished()) {
+    count_before = states.size
+    for state in states.keys() {
+      for move in routes.parse("wasdWASD.") else panic("not a route") {
+        turn = courier.step(drawn, state, move) catch _ { continue }
+        if turn.event is not :spilled(_) { states.add(turn.courier) }
+      }
+    }
+
+    if states.size == count_before { return none }
+    moves += 1
+  }
+
+  moves
+}
+
+type Symbol = Int where 0 <= it < 10
+
+test "the best route is as short as a plain search finds" (tiles: [Symbol; 15]) {
+  text = tiles.map(symbol => "....#GH234"[symbol..symbol + 1]).join("")
+  drawn = sketch(["K{text[..5]}", "{text[5..10]}a", "b{text[10..]}"])
+  expect best_route(drawn, Courier.new(drawn)).map(route => route.size) == fewest_moves(drawn)
+}
