@@ -1,0 +1,44 @@
+// A seed, such as lunch-4821, is all that a friend needs to get the same palace.
+import fnv
+import random
+
+// A size of palace. `columns` and `rows` count rooms. The best route has at least `min_throws`
+// throws, and one of them has at least `min_bounces` bounces.
+pub table Course | columns: Int | rows: Int | customers: Int | min_throws: Int | min_bounces: Int {
+  snack          | 3            | 2         | 2              | 3               | 1
+  lunch          | 3            | 3         | 3              | 4               | 1
+  banquet        | 4            | 3         | 5              | 7               | 2
+}
+
+// It's printed as it is, and has to survive being read aloud or pasted into a shell.
+pub type Name = Text where not it.is_empty() and it.bytes.all(byte => is_name_byte(byte))
+
+fn is_name_byte(byte: u8) -> Bool { byte is 'a'..='z' | '0'..='9' | '-' }
+
+pub data Seed { course: Course, name: Name }
+
+// Reads COURSE-NAME, a NAME for a lunch, or a COURSE that's given `fresh_number` as its name.
+// Capitals make no difference.
+pub fn parse(text: Str, fresh_number: Size) -> Seed? {
+  lower = text.lower_ascii()
+  (first, rest) = lower.cut('-')
+  course = Course.from_name(first) else return Seed { course: :lunch, name: try Name.of(lower) }
+  Seed { course, name: try Name.of(rest else "{fresh_number}") }
+}
+
+pub fn Seed.text(self) -> Text { "{@course.name}-{@name}" }
+
+pub fn Seed.rng(self) -> random.Rng { random.new(fnv.hash_64(@text())) }
+
+expect parse("banquet-12", 7) == Seed { course: :banquet, name: "12" }
+expect parse("Snack", 7) == Seed { course: :snack, name: "7" }
+expect parse("Hot-Leek", 7) == Seed { course: :lunch, name: "hot-leek" }
+
+test "a seed can't be empty, or hold anything but letters, digits and dashes" {
+  expect parse(each("", "lunch-", "a b", "crème", "a\tb"), 7) is none
+}
+
+test "a printed seed reads back the same" (course: Course, number: Size) {
+  seed = Seed { course, name: each("{number}", "snack", "lunch-1", "-") }
+  expect parse(seed.text(), 7) == seed
+}
