@@ -1,0 +1,79 @@
+// Turns a seed into a palace that's worth playing, with a rival to race.
+import ./arcs
+import ./courier { Courier, Move }
+import ./furnish
+import ./palace { Palace }
+import ./seeds { Course, Seed }
+import ./solver
+
+pub type Race {
+  pub readonly seed: Seed,
+  pub readonly palace: Palace,
+  pub readonly rival_route: List<Move>,
+  pub readonly best_route: List<Move>,
+}
+  claim is_clean_run(@palace, @rival_route)
+  claim is_clean_run(@palace, @best_route)
+  claim @best_route.size < @rival_route.size
+
+// The referee, who trusts neither the builder nor the solver. Returns none unless both routes hold.
+pub fn Race.refereed(
+  take seed: Seed,
+  take palace: Palace,
+  take rival_route: List<Move>,
+  take best_route: List<Move>,
+) -> Race? {
+  if not is_clean_run(palace, rival_route) or not is_clean_run(palace, best_route) { return none }
+  if best_route.size >= rival_route.size { return none }
+  Race { seed, palace, rival_route, best_route }
+}
+
+// Whether every move is legal, nothing is spilled, and the last move serves the last customer.
+pub fn is_clean_run(plan: Palace, route: [Move]) -> Bool {
+  var state = Courier.new(plan)
+  for move in route {
+    if state.is_finished() { return false }
+    turn = courier.step(plan, state, move) catch _ { return false }
+    if turn.event is :spilled(_) { return false }
+    state = turn.courier
+  }
+
+  state.is_finished()
+}
+
+// Proposes palaces until one is good enough. A change to how they're made, or to what's good
+// enough, changes the palaces of seeds that players have already shared.
+pub fn generate(seed: Seed) -> Race {
+  var rng = seed.rng()
+  loop {
+    plan = furnish.propose(seed.course, edit rng)
+    rival_route = solver.rival_route(plan) else continue
+    best_route = solver.best_route(plan, Courier.new(plan)) else panic("the rival found a route")
+    if is_fair(rival_route.size, best_route.size) and is_lively(seed.course, plan, best_route) {
+      return Race.refereed(seed, plan, rival_route, best_route)
+        else panic("the referee rejected a route from the solver")
+    }
+  }
+}
+
+// A player may make a few slips and still win, but can't wander.
+fn is_fair(rival_moves: Size, best_moves: Size) -> Bool {
+  spare = rival_moves - best_moves
+  spare >= 4 and best_moves <= 8 * spare and 2 * spare <= best_moves
+}
+
+// Whether the route has enough throws for the course, and a long enough combination.
+fn is_lively(course: Course, plan: Palace, route: [Move]) -> Bool {
+  var state = Courier.new(plan), bounce_counts = List<Size>()
+  for move in route {
+    turn = courier.step(plan, state, move) catch _ { panic("the solver makes legal moves") }
+    if turn.event is :threw(flight) {
+      bounce_counts.push(arcs.trace_throw(plan, flight.trampoline, flight.direction).bounces.size)
+    }
+
+    state = turn.courier
+  }
+
+  bounce_counts.size >= course.min_throws
+    and bounce_counts.any(count => count >= course.min_bounces)
+}

@@ -1,0 +1,35 @@
+import ./routes
+import ./sketch { sketch }
+
+fn route(letters: Str) -> List<Move> { routes.parse(letters) else panic("not a route") }
+
+fn two_rooms() -> Palace { sketch(["K4.#..a", "...G..#"]) }
+
+expect is_clean_run(two_rooms(), route("dsDDwd"))
+
+test "a run isn't clean if it's unfinished, illegal, padded after the end, or spills" {
+  expect not is_clean_run(two_rooms(), route(each("", "dsDDw", "wdsDDwd", "dsDDwd.")))
+  expect not is_clean_run(two_rooms(), route("d....a" + "dsDDwd"))
+}
+
+test "the referee wants two clean runs, and a rival who can be beaten" {
+  seed = Seed { course: :snack, name: "1" }
+  (quick, slow) = (route("dsDDwd"), route(".dsDDwd"))
+  expect Race.refereed(seed, two_rooms(), slow, quick) is not none
+  expect Race.refereed(seed, two_rooms(), quick, quick) is none
+  expect Race.refereed(seed, two_rooms(), slow, route("d")) is none
+  expect Race.refereed(seed, two_rooms(), route("......."), quick) is none
+}
+
+expect is_fair(45, 40) and is_fair(60, 40) and not is_fair(44, 40) and not is_fair(61, 40)
+
+test "a lively route has enough throws and a combination" {
+  expect is_lively(:snack, sketch(["K1.1.11.a"]), route("dddddddd"))
+  expect not is_lively(:snack, sketch(["K1.1.1.a"]), route("ddddddd"))
+}
+
+test "a seed makes the same race each time, and another seed makes another" {
+  seed = Seed { course: :snack, name: "{each(0..5)}" }
+  expect generate(seed) == generate(seed)
+  expect generate(seed).palace != generate(Seed { ..seed, name: "other" }).palace
+}
