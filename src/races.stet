@@ -1,6 +1,6 @@
 // Turns a seed into a palace that's worth playing, with a rival to race.
 import ./arcs
-import ./courier { Courier, Move }
+import ./courier { Courier, Event, Move }
 import ./furnish
 import ./palace { Palace }
 import ./seeds { Course, Seed }
@@ -64,16 +64,24 @@ fn is_fair(rival_moves: Size, best_moves: Size) -> Bool {
 
 // Whether the route has enough throws for the course, and a long enough combination.
 fn is_lively(course: Course, plan: Palace, route: [Move]) -> Bool {
-  var state = Courier.new(plan), bounce_counts = List<Size>()
-  for move in route {
-    turn = courier.step(plan, state, move) catch _ { panic("the solver makes legal moves") }
-    if turn.event is :threw(flight) {
-      bounce_counts.push(arcs.trace_throw(plan, flight.trampoline, flight.direction).bounces.size)
-    }
-
-    state = turn.courier
+  var bounce_counts = List<Size>()
+  for event in replay(plan, Courier.new(plan), route) {
+    :threw(flight) = event else continue
+    bounce_counts.push(arcs.trace_throw(plan, flight.trampoline, flight.direction).bounces.size)
   }
 
   bounce_counts.size >= course.min_throws
     and bounce_counts.any(count => count >= course.min_bounces)
+}
+
+// Returns the event of each move in a route that's known to be legal.
+pub fn replay(plan: Palace, start: Courier, route: [Move]) -> List<Event> {
+  var state = start, events = List<Event>()
+  for move in route {
+    turn = courier.step(plan, state, move) catch _ { panic("the solver makes legal moves") }
+    events.push(turn.event)
+    state = turn.courier
+  }
+
+  events
 }

@@ -1,7 +1,5 @@
-import ./routes
+import ./samples { route }
 import ./sketch { sketch }
-
-fn route(letters: Str) -> List<Move> { routes.parse(letters) else panic("not a route") }
 
 fn two_rooms() -> Palace { sketch(["K4.#..a", "...G..#"]) }
 
