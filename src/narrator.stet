@@ -1,0 +1,136 @@
+// Puts what happens into words.
+import ./arcs
+import ./courier { Event, Flight, Refusal }
+import ./games { Game, Report }
+import ./palace { Point }
+import ./picture
+
+pub fn ticket(game: Game) -> List<Text> {
+  guests = game.menu.guests.map(guest => "{guest.name} {guest.title}").join(", ")
+  [
+    "Palace {game.race.seed.text()}. Today's soup is {game.menu.soup.name}.",
+    "On the ticket: {guests}.",
+    "The rival serves them in that order, in {game.race.rival_route.size} moves. You may choose your own.",
+  ]
+}
+
+pub fn story(game: Game, report: Report) -> List<Text> {
+  var lines = report.events.filter_map(event => describe(game, event))
+  if report.refusal is some(refusal) { lines.push(explain(game, refusal)) }
+  if report.skipped > 0 {
+    lines.push("({report.skipped.with_noun("move", "moves")} not made.)")
+  }
+
+  lines
+}
+
+fn describe(game: Game, event: Event) -> Text? {
+  match event {
+    :nothing => none
+    :threw(flight) =>
+      "{"Boing! ".repeat(bounces(game, flight) + 1)}The soup sails {flight.direction.name}."
+    :caught(flight) => match bounces(game, flight) {
+      0 => "Plop. Not a drop lost."
+      1 => "Plop! A double bounce, and not a drop lost."
+      2 => "PLOP! A triple bounce! Somewhere a gargoyle applauds."
+      count => "KER-PLOP! {count + 1} bounces! They'll paint this on a ceiling."
+    }
+    :spilled(point) => splatter(game, point)
+    :served(customer) => {
+      guest = game.menu.guests[customer]
+      "You serve {guest.name} {guest.title}. \"{guest.thanks}\""
+    }
+    :refilled => "The cook sighs, and fills your bowl."
+  }
+}
+
+fn bounces(game: Game, flight: Flight) -> Size {
+  arcs.trace_throw(game.race.palace, flight.trampoline, flight.direction).bounces.size
+}
+
+fn splatter(game: Game, point: Point) -> Text {
+  splatter = game.menu.soup.splatter
+  match game.race.palace.tile(point) {
+    :sea => "SPLOSH. The sea is now very slightly {game.menu.soup.name}."
+    :gargoyle => "GULP. The gargoyle didn't even use a spoon."
+    :customer(customer) => "SPLAT. {game.menu.guests[customer].name} had wanted it in a bowl."
+    :wall | :hatch => "SPLAT. The soup hits the wall, leaving {splatter}."
+    :floor | :kitchen | :trampoline(_) => "SPLAT. The soup hits the floor, leaving {splatter}."
+  }
+}
+
+fn explain(game: Game, refusal: Refusal) -> Text {
+  match refusal {
+    :wall => "There's no way through there."
+    :hatch_too_tight => "A full bowl won't fit through the hatch."
+    :hungry_gargoyle => "The gargoyle smells lunch, and won't let you by."
+    :sprint_with_soup => "You can't sprint with a full bowl."
+    :nothing_to_serve(customer) => "{game.menu.guests[customer].name} peers into your empty bowl."
+    :already_served(customer) => "{game.menu.guests[customer].name} couldn't manage another drop."
+  }
+}
+
+// The lines below the map.
+pub fn status(game: Game) -> List<Text> {
+  if game.verdict() is some(verdict) { return ending(game, verdict) }
+
+  state = game.courier()
+  var waiting = List<Text>()
+  for customer, guest in game.menu.guests {
+    if state.is_waiting[customer] { waiting.push(guest.name) }
+  }
+
+  rival = "Rival {game.race.rival_route.size} (served {game.rival_served()})"
+  var lines: List<Text> = ["Moves {game.moves()} | {rival} | Waiting: {waiting.join(" ")}"]
+  match state.soup {
+    :in_bowl => for flight in picture.possible_throws(game.race.palace, state) {
+      lines.push(
+        "Step {flight.direction.name} to throw: it would land {landing(game, flight.trampoline, flight, "the trampoline")}"
+      )
+    }
+    :flying(flight) =>
+      lines.push("Soup in the air! It lands {landing(game, state.position, flight, "you")}")
+    :spilled => lines.push("Your bowl is empty. Stop on the POT to fill it.")
+  }
+
+  lines
+}
+
+// Says when and where the soup lands, as seen from `origin`.
+fn landing(game: Game, origin: Point, flight: Flight, origin_name: Str) -> Text {
+  (dx, dy) = (flight.landing.x - origin.x, flight.landing.y - origin.y)
+  var offsets = List<Text>()
+  if dx != 0 {
+    offsets.push("{dx.abs()} {if dx > 0 { "east" } else { "west" }}")
+  }
+
+  if dy != 0 {
+    offsets.push("{dy.abs()} {if dy > 0 { "south" } else { "north" }}")
+  }
+
+  place = if offsets.is_empty() { "right on" } else { "{offsets.join(" and ")} of" }
+  is_catchable = courier.is_open_floor(game.race.palace.tile(flight.landing))
+  warning = if is_catchable { "" } else { " It can't be caught there!" }
+  "in {flight.moves_left.with_noun("move", "moves")}, {place} {origin_name}.{warning}"
+}
+
+fn ending(game: Game, verdict: games.Verdict) -> List<Text> {
+  (moves, best) = (game.moves(), game.race.best_route.size)
+  headline = match verdict {
+    :won => "YOU WIN! The rival hangs up their ladle."
+    :tied => "A dead heat. The rival keeps the title, and won't stop mentioning it."
+    :lost => "The rival wins, and has already washed up."
+  }
+
+  spills = game.splats().size
+  [
+    headline,
+    "You took {moves} moves, with {spills.with_noun("spill", "spills")}. The rival took {game.race.rival_route.size}.",
+    if moves == best and spills == 0 {
+      "That's a perfect service."
+    } else {
+      "A perfect service takes {best}."
+    },
+    "Challenge a friend: soup {game.race.seed.text()}",
+  ]
+}

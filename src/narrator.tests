@@ -1,0 +1,47 @@
+import ./samples { route, small_game }
+import ./sketch { at }
+
+fn told(letters: Str) -> List<Text> {
+  var game = small_game()
+  report = game.play(route(letters))
+  story(game, report) + status(game)
+}
+
+test "a throw is previewed from the trampoline, and counted down from the courier" {
+  expect told("").last()
+    == "Step east to throw: it would land in 4 moves, 4 east of the trampoline."
+  expect told("ds")[0] == "Boing! The soup sails east."
+  expect told("ds").last() == "Soup in the air! It lands in 3 moves, 4 east and 1 north of you."
+  expect told("dsDD").last() == "Soup in the air! It lands in 1 move, 1 north of you."
+}
+
+test "a landing that can't be caught comes with a warning" {
+  flight = Flight { trampoline: at(3, 1), direction: :north, landing: at(3, 0), moves_left: 1 }
+  expect landing(small_game(), at(3, 1), flight, "you")
+    == "in 1 move, 1 north of you. It can't be caught there!"
+}
+
+test "a refusal says why, and how many moves were dropped" {
+  expect told("Dd")[..2] == ["You can't sprint with a full bowl.", "(2 moves not made.)"]
+}
+
+test "a spill says how to get more soup" {
+  expect told("d....")[1].starts_with("SPLAT. The soup hits the floor")
+  expect told("d....").last() == "Your bowl is empty. Stop on the POT to fill it."
+}
+
+test "the status lists who's still waiting" {
+  second = small_game().menu.guests[1].name
+  expect told("a")[1] == "Moves 1 | Rival 9 (served 1) | Waiting: {second}"
+}
+
+test "the ending gives both scores and the seed" {
+  expect told("adsDDwd").last_items(4) == [
+    "YOU WIN! The rival hangs up their ladle.",
+    "You took 7 moves, with 0 spills. The rival took 9.",
+    "That's a perfect service.",
+    "Challenge a friend: soup snack-1",
+  ]
+  expect told("...adsDDwd").has("The rival wins, and has already washed up.")
+  expect told("...adsDDwd").has("A perfect service takes 7.")
+}
