@@ -1,0 +1,71 @@
+// Puts the words and the map together, as lines to print.
+import extra/tui { Run, Style }
+import unicode/wrapping
+import ./games { Game }
+import ./narrator
+import ./picture
+
+pub type Line = List<Run>
+
+const columns = 79
+
+const rules = `
+  Walk into every customer with soup in your bowl, in fewer moves than the rival.
+  Step on a trampoline and the soup flies on the way you were walking. Be on the X
+  when its count runs out. Only an empty bowl sprints, or gets past >G< and [=].
+
+    w a s d  walk     W A S D  sprint two tiles     .  wait
+    Type as many as you like on a line, as in ddSDw, and press Enter.
+  `
+
+const legend = `
+    \@/  you, with soup            _@_  you, with an empty bowl
+    Ivy  a waiting customer        ^_^  a served one
+    (4)  a trampoline, which throws soup 4 tiles, at one tile a move.
+         Soup that comes down on another one bounces on.
+    (4>  a tilted one. Bouncing soup follows its arrow, but your own
+         throw goes the way that you were walking.
+     ?4  where a throw would land    X4  where it will land, in 4 moves
+    ~o~  the soup in the air        *%*  where it went wrong
+    >G<  a hungry gargoyle          [=]  a hatch. A sprint stops in it
+    POT  the kitchen. Stop here for more soup after a spill.
+    Soup can't be caught on a wall, a hatch, a gargoyle or a customer.
+  `
+
+const commands = `
+    help     the rules and the map's key
+    quit     leave the palace
+  `
+
+pub fn welcome() -> List<Line> {
+  title = Run { text: "CATCH YOUR OWN SOUP", style: Style { bold: true, color: :yellow } }
+  [[title]] + verbatim(rules) + verbatim("  Type help for the map's key and the other commands.\n")
+}
+
+pub fn help() -> List<Line> { verbatim("{rules}\n\n{legend}\n\n{commands}\n") }
+
+// The news goes below the map, where it's still in view in a short terminal.
+pub fn board(game: Game, news: [Text]) -> List<Line> {
+  names = game.menu.guests.map(guest => guest.name)
+  scene = picture.Scene {
+    palace: game.race.palace,
+    courier: game.courier(),
+    names,
+    splats: game.splats(),
+  }
+
+  picture.draw(scene) + say(news) + say(narrator.status(game), Style { bold: true }) + verbatim("")
+}
+
+pub fn say(paragraphs: [Text], style: Style = Style {}) -> List<Line> {
+  var lines = List<Line>()
+  for paragraph in paragraphs {
+    for text in wrapping.at_spaces(paragraph, F64(columns), part => F64(part.size)) {
+      lines.push([Run { text, style }])
+    }
+  }
+
+  lines
+}
+
+fn verbatim(block: Str) -> List<Line> { block.split('\n').map(text => [Run { text }]) }
