@@ -2,26 +2,49 @@
 import ./courier { Move }
 import ./games { Game }
 import ./narrator
+import ./races
 import ./routes
+import ./seeds
 import ./screen { Line }
 
-pub type Command = moves(List<Move>) | help | quit | unknown
+pub type Command = moves(List<Move>) | undo | restart | new(seed: Text?) | help | quit | unknown
 
-// No command's name is spelled with only the letters of moves.
+// No command's name is spelled with only the letters of moves. `quit` has no short form, since q
+// is next to w and a.
 pub fn parse(line: Str) -> Command {
   if routes.parse(line) is some(route) { return :moves(route) }
   match line.lower_ascii().words().list() {
+    ["undo" | "u"] => :undo
+    ["restart"] => :restart
+    ["new"] => :new(none)
+    ["new", seed] => :new(seed)
     ["help" | "?"] => :help
-    ["quit" | "q"] => :quit
+    ["quit"] => :quit
     else => :unknown
   }
 }
 
-pub fn answer(edit game: Game, command: Command) -> List<Line> {
+// `fresh_number` names the next palace, if the player asks for one and gives no name.
+pub fn answer(edit game: Game, command: Command, fresh_number: Size) -> List<Line> {
   match command {
     :moves(route) => {
       report = game.play(route)
       screen.board(game, narrator.story(game, report))
+    }
+    :undo => if game.undo() {
+      screen.board(game, ["That never happened."])
+    } else {
+      screen.say(["There's nothing to undo."])
+    }
+    :restart => {
+      game.restart()
+      screen.board(game, narrator.ticket(game))
+    }
+    :new(text) => {
+      seed = seeds.parse(text else game.race.seed.course.name, fresh_number)
+        else return screen.say(["Sorry, {seeds.spelling_rule}."])
+      game = Game.new(races.generate(seed))
+      screen.board(game, narrator.ticket(game))
     }
     :help => screen.help()
     :quit => screen.say(["Mind the step. This palace was {game.race.seed.text()}."])
@@ -32,4 +55,5 @@ pub fn answer(edit game: Game, command: Command) -> List<Line> {
 expect parse(" dW. ") == :moves([:walk(:east), :sprint(:north), :wait])
 expect parse("") == :moves([])
 expect parse(" HELP ") == :help
-expect parse("ddx") == :unknown
+expect parse("new Lunch-3") == :new("lunch-3")
+expect parse("ddx") == :unknown and parse("q") == :unknown

@@ -4,7 +4,12 @@ import ./menu { Menu }
 import ./palace { Point }
 import ./races { Race }
 
-pub type Game { pub readonly race: Race, pub readonly menu: Menu, turns: List<Turn> = [] }
+pub type Game {
+  pub readonly race: Race,
+  pub readonly menu: Menu,
+  turns: List<Turn> = [],
+  line_starts: List<Size> = [],  // how many turns came before each line that made a move
+}
 
 // What came of a line of moves.
 pub data Report {
@@ -35,12 +40,25 @@ pub fn Game.play(edit self, route: [Move]) -> Report {
       return Report { skipped: route.size - events.size, events, refusal }
     }
 
+    if events.is_empty() { @line_starts.push(@turns.size) }
     @turns.push(turn)
     events.push(turn.event)
     if turn.event is :spilled(_) { break }
   }
 
   Report { skipped: route.size - events.size, events, refusal: none }
+}
+
+// Takes back the last line of moves. Returns false if there's none.
+pub fn Game.undo(edit self) -> Bool {
+  start = @line_starts.pop() else return false
+  @turns.truncate(start)
+  true
+}
+
+pub fn Game.restart(edit self) {
+  @turns.clear()
+  @line_starts.clear()
 }
 
 // Returns none until everyone has been served.

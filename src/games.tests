@@ -41,3 +41,21 @@ test "the rival keeps pace with the player's moves" {
 
   expect served == [0, 1, 1, 1, 1, 1, 1, 1, 1, 2, 2]
 }
+
+test "undo takes back a whole line, with its splat, and passes over lines that made no move" {
+  var game = small_game()
+  _ = game.play(route("a"))
+  before = game
+  _ = game.play(route("d...."))
+  _ = game.play(route(each("", "w")))
+  expect game.undo() and game == before
+  expect game.undo() and game == small_game()
+  expect not game.undo()
+}
+
+test "restart goes back to the kitchen, with nothing to undo" (lines: List<List<Move>>) {
+  var game = small_game()
+  for line in lines { _ = game.play(line) }
+  game.restart()
+  expect game == small_game()
+}

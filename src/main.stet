@@ -29,14 +29,14 @@ fn print(lines: [Line]) {
 fn main() -> u8 {
   options = cli.read<Options>("soup") catch e { return cli.report(e) }
   seed = seeds.parse(options.seed, fresh_number())
-    else return cli.report(cli.invalid("soup", "a seed is made of letters, digits and dashes"))
+    else return cli.report(cli.invalid("soup", seeds.spelling_rule))
 
   var game = Game.new(races.generate(seed)), input = io.stdin()
   print(screen.welcome() + screen.board(game, narrator.ticket(game)))
   loop {
     line = input.read_line() catch e { return io.report(2, "soup: {e}") }
     command = if line is some(bytes) { commands.parse(bytes.utf8_lossy()) } else { :quit }
-    print(commands.answer(edit game, command))
+    print(commands.answer(edit game, command, fresh_number()))
     if command is :quit { return 0 }
   }
 }

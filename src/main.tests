@@ -55,3 +55,24 @@ test "a reader that goes away ends the game with 141" with scenarios {
     expect process.wait_for_exit(1m) == 141
   })
 }
+
+test "undo, restart and new each lead back to a palace that the best route wins" with scenarios {
+  best = routes.spell(race_for("snack-1").best_route)
+  with_tool(() => {
+    for (seed, lines) in [
+      ("snack-1", "..\nundo"),
+      ("snack-1", ".\n.\nrestart"),
+      ("snack-2", ".\nnew snack-1"),
+    ] {
+      expect run_command(seed, input: "{lines}\n{best}\n").stdout
+        .contains("That's a perfect service.")
+    }
+  })
+}
+
+test "new keeps the size of palace, and a bad seed keeps the game" with scenarios {
+  with_tool(() => {
+    expect run_command("snack-a", input: "new\n").stdout.count("Palace snack-") == 2
+    expect run_command("snack-a", input: ".\nnew a_b\n.\n").stdout.contains("Moves 2 ")
+  })
+}

@@ -132,5 +132,6 @@ fn ending(game: Game, verdict: games.Verdict) -> List<Text> {
       "A perfect service takes {best}."
     },
     "Challenge a friend: soup {game.race.seed.text()}",
+    "Type new for another palace, restart to try again, or quit.",
   ]
 }

@@ -36,11 +36,12 @@ test "the status lists who's still waiting" {
 }
 
 test "the ending gives both scores and the seed" {
-  expect told("adsDDwd").last_items(4) == [
+  expect told("adsDDwd").last_items(5) == [
     "YOU WIN! The rival hangs up their ladle.",
     "You took 7 moves, with 0 spills. The rival took 9.",
     "That's a perfect service.",
     "Challenge a friend: soup snack-1",
+    "Type new for another palace, restart to try again, or quit.",
   ]
   expect told("...adsDDwd").has("The rival wins, and has already washed up.")
   expect told("...adsDDwd").has("A perfect service takes 7.")

@@ -33,6 +33,9 @@ const legend = `
   `
 
 const commands = `
+    undo, u  take back your last line
+    restart  try this palace again
+    new      another palace. Or: new snack, new lunch, new banquet, new SEED
     help     the rules and the map's key
     quit     leave the palace
   `

@@ -13,6 +13,8 @@ pub table Course | columns: Int | rows: Int | customers: Int | min_throws: Int |
 // It's printed as it is, and has to survive being read aloud or pasted into a shell.
 pub type Name = Text where not it.is_empty() and it.bytes.all(byte => is_name_byte(byte))
 
+pub const spelling_rule = "a seed is made of letters, digits and dashes"
+
 fn is_name_byte(byte: u8) -> Bool { byte is 'a'..='z' | '0'..='9' | '-' }
 
 pub data Seed { course: Course, name: Name }
