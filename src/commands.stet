@@ -1,4 +1,5 @@
 // Reads a line from the player, and answers it.
+import ./advice
 import ./courier { Move }
 import ./games { Game }
 import ./narrator
@@ -7,13 +8,24 @@ import ./routes
 import ./seeds
 import ./screen { Line }
 
-pub type Command = moves(List<Move>) | undo | restart | new(seed: Text?) | help | quit | unknown
+pub type Command =
+  | moves(List<Move>)
+  | hint
+  | rival
+  | undo
+  | restart
+  | new(seed: Text?)
+  | help
+  | quit
+  | unknown
 
 // No command's name is spelled with only the letters of moves. `quit` has no short form, since q
 // is next to w and a.
 pub fn parse(line: Str) -> Command {
   if routes.parse(line) is some(route) { return :moves(route) }
   match line.lower_ascii().words().list() {
+    ["hint"] => :hint
+    ["rival"] => :rival
     ["undo" | "u"] => :undo
     ["restart"] => :restart
     ["new"] => :new(none)
@@ -29,8 +41,12 @@ pub fn answer(edit game: Game, command: Command, fresh_number: Size) -> List<Lin
   match command {
     :moves(route) => {
       report = game.play(route)
-      screen.board(game, narrator.story(game, report))
+      var news = narrator.story(game, report)
+      if advice.dead_end_warning(game, report.events) is some(warning) { news.push(warning) }
+      screen.board(game, news)
     }
+    :hint => screen.say([advice.hint(game)])
+    :rival => screen.say(advice.rival_route(game))
     :undo => if game.undo() {
       screen.board(game, ["That never happened."])
     } else {

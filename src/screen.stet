@@ -33,6 +33,8 @@ const legend = `
   `
 
 const commands = `
+    hint     the best moves to your next catch or customer
+    rival    the rival's whole route
     undo, u  take back your last line
     restart  try this palace again
     new      another palace. Or: new snack, new lunch, new banquet, new SEED
@@ -42,7 +44,9 @@ const commands = `
 
 pub fn welcome() -> List<Line> {
   title = Run { text: "CATCH YOUR OWN SOUP", style: Style { bold: true, color: :yellow } }
-  [[title]] + verbatim(rules) + verbatim("  Type help for the map's key and the other commands.\n")
+  [[title]]
+    + verbatim(rules)
+    + verbatim("  Type help for the map's key, hint if you're stuck, or undo after a slip.\n")
 }
 
 pub fn help() -> List<Line> { verbatim("{rules}\n\n{legend}\n\n{commands}\n") }
