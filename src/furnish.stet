@@ -26,7 +26,7 @@ pub fn propose(course: Course, edit rng: random.Rng) -> Palace {
 
   for room in layout.rooms { site.lay_throw(room, 1, edit rng) }
   for room in layout.rooms[..layout.rooms.size / 2] {
-    site.lay_throw(room, rng.between(2, course.min_bounces + 2), edit rng)
+    site.lay_throw(room, rng.between(2, course.bounces + 2), edit rng)
   }
 
   site.palace

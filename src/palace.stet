@@ -71,4 +71,6 @@ pub fn Palace.put(edit self, point: Point, tile: Tile) {
   @tiles[point.y * @width + point.x] = tile
 }
 
-pub fn Palace.has_customer(self, customer: Customer) -> Bool { @tiles.has(:customer(customer)) }
+pub fn Palace.has(self, tile: Tile) -> Bool { @tiles.has(tile) }
+
+pub fn Palace.has_customer(self, customer: Customer) -> Bool { @has(:customer(customer)) }

@@ -47,6 +47,10 @@ pub fn generate(seed: Seed) -> Race {
   var rng = seed.rng()
   loop {
     plan = furnish.propose(seed.course, edit rng)
+    if not plan.has(:gargoyle) or not plan.has(:hatch) or solver.can_serve_on_foot(plan) {
+      continue
+    }
+
     rival_route = solver.rival_route(plan) else continue
     best_route = solver.best_route(plan, Courier.new(plan)) else panic("the rival found a route")
     if is_fair(rival_route.size, best_route.size) and is_lively(seed.course, plan, best_route) {
@@ -62,7 +66,7 @@ fn is_fair(rival_moves: Size, best_moves: Size) -> Bool {
   spare >= 4 and best_moves <= 8 * spare and 2 * spare <= best_moves
 }
 
-// Whether the route has enough throws for the course, and a long enough combination.
+// Whether the route is short enough for the course, with enough throws and a long combination.
 fn is_lively(course: Course, plan: Palace, route: [Move]) -> Bool {
   var bounce_counts = List<Size>()
   for event in replay(plan, Courier.new(plan), route) {
@@ -70,8 +74,9 @@ fn is_lively(course: Course, plan: Palace, route: [Move]) -> Bool {
     bounce_counts.push(arcs.trace_throw(plan, flight.trampoline, flight.direction).bounces.size)
   }
 
-  bounce_counts.size >= course.min_throws
-    and bounce_counts.any(count => count >= course.min_bounces)
+  route.size <= course.moves
+    and bounce_counts.size >= course.throws
+    and bounce_counts.any(count => count >= course.bounces)
 }
 
 // Returns the event of each move in a route that's known to be legal.

@@ -21,8 +21,9 @@ test "the referee wants two clean runs, and a rival who can be beaten" {
 
 expect is_fair(45, 40) and is_fair(60, 40) and not is_fair(44, 40) and not is_fair(61, 40)
 
-test "a lively route has enough throws and a combination" {
+test "a lively route is short, and has enough throws and a combination" {
   expect is_lively(:snack, sketch(["K1.1.11.a"]), route("dddddddd"))
+  expect not is_lively(:snack, sketch(["K1.1.11.a"]), route(".".repeat(28) + "dddddddd"))
   expect not is_lively(:snack, sketch(["K1.1.1.a"]), route("ddddddd"))
 }
 

@@ -2,12 +2,13 @@
 import fnv
 import random
 
-// A size of palace. `columns` and `rows` count rooms. The best route has at least `min_throws`
-// throws, and one of them has at least `min_bounces` bounces.
-pub table Course | columns: Int | rows: Int | customers: Int | min_throws: Int | min_bounces: Int {
-  snack          | 3            | 2         | 2              | 3               | 1
-  lunch          | 3            | 3         | 3              | 4               | 1
-  banquet        | 4            | 3         | 5              | 7               | 2
+// A size of palace. `columns` and `rows` count rooms. The rest is about its best route, which has
+// at most `moves` moves and at least `throws` throws, one of which has at least `bounces` bounces.
+pub table Course | columns: Int | rows: Int | customers: Int | moves: Int | throws: Int
+    | bounces: Int {
+  snack   | 3 | 2 | 2 | 35  | 3 | 1
+  lunch   | 3 | 3 | 3 | 60  | 5 | 1
+  banquet | 4 | 3 | 5 | 120 | 7 | 2
 }
 
 // It's printed as it is, and has to survive being read aloud or pasted into a shell.

@@ -24,6 +24,21 @@ pub fn rival_route(palace: Palace) -> List<Move>? {
   route
 }
 
+// Whether any customer can be served without throwing the soup.
+pub fn can_serve_on_foot(palace: Palace) -> Bool {
+  start = Courier.new(palace)
+  var pending: List<Courier> = [start], seen = Set.of([start])
+  while pending.pop() is some(state) {
+    for move in routes.all_moves {
+      turn = courier.step(palace, state, move) catch _ { continue }
+      if turn.event is :served(_) { return true }
+      if turn.event is :nothing and seen.add(turn.courier) { pending.push(turn.courier) }
+    }
+  }
+
+  false
+}
+
 // Searches breadth first, and returns the route with the state that it ends in.
 fn search(palace: Palace, start: Courier, is_goal: fn(Courier) -> Bool) -> (List<Move>, Courier)? {
   var nodes: List<Node> = [Node { state: start, came_from: none }]

@@ -19,6 +19,9 @@ test "the rival follows the ticket, even when another order is shorter" {
   expect best(["b.K....a"]) == "aadddddd"
 }
 
+expect can_serve_on_foot(sketch(["aG.K..b"]))
+expect not can_serve_on_foot(sketch(["aG.K1..b"]))
+
 // Tries every move from every state, one move at a time, with no shortcuts.
 fn fewest_moves(drawn: Palace) -> Int? {
   var states = Set.of([Courier.new(drawn)]), moves = 0
