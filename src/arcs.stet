@@ -16,11 +16,18 @@ pub fn Arc.landing(self) -> Point { @path.last() else panic("soup flies at least
 // between tilted ones forever. The sea stops the soup at the rim, so that its marker is on the map.
 pub fn trace_throw(palace: Palace, start: Point, direction: Direction) -> Arc {
   require palace.tile(start) is :trampoline(_)
+  claim result.path.size >= 1 and result.path[0] == start.toward(direction)
 
   var arc = Arc { path: [], bounces: [] }, soup = start, heading = direction
   :trampoline(first) = palace.tile(start) else panic("a throw starts on a trampoline")
   var tiles_left = Int(first.reach)
   loop {
+    invariant if arc.path.is_empty() {
+      soup == start and heading == direction
+    } else {
+      arc.path[0] == start.toward(direction)
+    }
+
     soup = soup.toward(heading)
     arc.path.push(soup)
     tiles_left -= 1

@@ -76,7 +76,10 @@ pub fn step(palace: Palace, courier: Courier, move: Move) -> Turn {
   claim if succeeds and courier.soup is :in_bowl {
     if result.courier.position != courier.position
         and palace.tile(result.courier.position) is :trampoline(_) {
-      result.courier.soup is :flying(flight) and result.event == :threw(flight)
+      result.courier.soup is :flying(flight)
+        and result.event == :threw(flight)
+        and flight.moves_left >= 1
+        and move == :walk(flight.direction)
     } else {
       result.courier.soup is :in_bowl
     }
@@ -104,6 +107,26 @@ pub fn step(palace: Palace, courier: Courier, move: Move) -> Turn {
   claim if move is :walk(direction)
       and lets_through(palace.tile(courier.position.toward(direction)), courier.soup) {
     succeeds and result.courier.position == courier.position.toward(direction)
+  }
+
+  // An empty bowl sprints two tiles, past a gargoyle too, if the way is clear of hatches and walls.
+  claim if move is :sprint(direction)
+      and courier.soup is not :in_bowl
+      and palace.tile(courier.position.toward(direction)) is :floor
+        | :kitchen
+        | :trampoline(_)
+        | :gargoyle
+      and lets_through(palace.tile(courier.position.toward(direction, 2)), courier.soup) {
+    succeeds and result.courier.position == courier.position.toward(direction, 2)
+  }
+
+  // With a full bowl, a sprint is refused, and a step into a waiting customer isn't.
+  claim if courier.soup is :in_bowl and move is :sprint(_) { fails }
+  claim if courier.soup is :in_bowl
+      and move is :walk(direction)
+      and palace.tile(courier.position.toward(direction)) is :customer(customer)
+      and courier.is_waiting[customer] {
+    succeeds
   }
 
   // A customer stops waiting exactly when a courier with a full bowl walks into them.
