@@ -1,4 +1,7 @@
+import random
+import ./races
 import ./routes
+import ./seeds { Course, Seed }
 import ./sketch { at, sketch }
 
 // Returns the map after these moves, without its colors or its rim.
@@ -40,4 +43,46 @@ test "a courier who is early still sees the countdown" {
 test "splatter covers floors and walls, but nothing that matters" {
   expect map_after(sketch(["K.#Ga"]), "", [at(2, 1), at(3, 1), at(4, 1), at(5, 1)])
     == [`\@/*%**%*>G<Ivy`]
+}
+
+// Reads the marker's place and count off the drawn map, as a player would.
+fn marker_on_map(plan: Palace, state: Courier) -> (Point, Int)? {
+  names = List.filled(palace.max_customers, Text("Ivy"))
+  for y, row in draw(Scene { palace: plan, courier: state, names }) {
+    for x, run in row {
+      text = run.text.trim()
+      if (text.starts_with("X") or text.starts_with("@")) and text[1..].to_int() is some(count) {
+        return (at(x, y), count)
+      }
+    }
+  }
+
+  none
+}
+
+test "in a long random walk, soup lands where and when the drawn marker said" {
+  plan = races.generate(Seed { course: each(Course.all), name: "1" }).palace
+  var rng = random.new(1), state = Courier.new(plan), moves = 0, spills = 0
+  var promise: (Point, Int)? = none
+  while spills < 100 {
+    move = routes.all_moves[rng.below(routes.all_moves.size)]
+    turn = courier.step(plan, state, move) catch _ { continue }
+    state = copy turn.courier
+    moves += 1
+    marker = marker_on_map(plan, state).map(((point, count)) => (point, moves + count))
+    match turn.event {
+      :threw(_) => promise = copy marker else panic("a throw has no marker")
+      :caught(_) => expect promise.take() == (state.position, moves)
+      :spilled(point) => {
+        expect promise.take() == (point, moves)
+        spills += 1
+      }
+      else => {}
+    }
+
+    expect marker == promise
+
+    // A fresh bowl on the spot leads to other trampolines than the kitchen's.
+    if state.soup is :spilled and rng.below(20) == 0 { state.soup = :in_bowl }
+  }
 }

@@ -32,3 +32,18 @@ test "a seed makes the same race each time, and another seed makes another" {
   expect generate(seed) == generate(seed)
   expect generate(seed).palace != generate(Seed { ..seed, name: "other" }).palace
 }
+
+// Players share seeds, so this shouldn't change without a good reason.
+test "a seed still makes the race that it always has" {
+  expect generate(Seed { course: :snack, name: "1" }).rival_route
+    == route("waasdwDDds dddSDDW wsasaAwWAAAS asASSD wwa")
+}
+
+test "after a spill anywhere on the best route, the palace can still be finished" {
+  race = generate(Seed { course: :snack, name: "{each(0..3)}" })
+  var state = Courier.new(race.palace)
+  for move in race.best_route {
+    state = courier.step(race.palace, state, move).courier
+    expect solver.best_route(race.palace, Courier { ..state, soup: :spilled }) is not none
+  }
+}
