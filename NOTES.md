@@ -14,3 +14,26 @@
    an empty bowl I can.
 6. A customer is only served from a full bowl, and I've only finished when all of them are.
 7. My friend gets the same palace and the same rival from the same seed.
+
+## Other rules that a player would notice
+- Soup flies one tile a move, starting with the move after the throw. The courier moves first, and
+  then the soup.
+- A trampoline is slack for the rest of a throw once it has been used, so soup that comes back to
+  it lands there. Standing on a trampoline doesn't stop a bounce, and catching soup on one doesn't
+  throw it again.
+- Soup that would leave the map falls in the sea at its rim.
+- A sprint goes straight. It stops after one tile if that's a hatch, or if the next is blocked.
+- Serving takes a move, and leaves the courier where they stand. One bowl feeds everyone, in any
+  order. Customers block the way, even once they're served.
+- The kitchen fills the bowl on any move that ends there after the spill, including a wait.
+- A refused move is free. A refusal, a spill or the last customer drops the rest of the line. A line
+  with a character that isn't a move makes no move at all.
+- `undo` takes back a whole line. Hints and undoing don't affect the score.
+- Throws are one-way, so a catch can leave no way to finish without a spill. The game then says so.
+- The rival takes the shortest way to each customer in the ticket's order, and isn't on the map. The
+  best route is at least 4 moves shorter, and the rival's is 1/8 to 1/2 longer than it.
+- Every palace has a gargoyle, a hatch and a combination on its best route, and no customer can be
+  reached without a throw.
+- A seed is SIZE-NAME, in letters, digits and dashes, and capitals make no difference. A name by
+  itself is a lunch. A bad seed on the command line exits with 2.
+- The end of input quits, with exit code 0. Nothing is saved.
