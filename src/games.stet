@@ -20,7 +20,7 @@ pub data Report {
 
 pub type Verdict = won | tied | lost
 
-pub fn Game.new(take race: Race) -> Game { Game { menu: Menu.new(race.seed), race } }
+pub fn Game.new(take race: Race) -> Game uses nothing { Game { menu: Menu.new(race.seed), race } }
 
 pub fn Game.courier(self) -> Courier { @turns.last()?.courier else Courier.new(@race.palace) }
 

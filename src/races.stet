@@ -43,7 +43,7 @@ pub fn is_clean_run(plan: Palace, route: [Move]) -> Bool {
 
 // Proposes palaces until one is good enough. A change to how they're made, or to what's good
 // enough, changes the palaces of seeds that players have already shared.
-pub fn generate(seed: Seed) -> Race {
+pub fn generate(seed: Seed) -> Race uses nothing {
   var rng = seed.rng()
   loop {
     plan = furnish.propose(seed.course, edit rng)
