@@ -120,6 +120,34 @@ pub fn step(palace: Palace, courier: Courier, move: Move) -> Turn {
     succeeds and result.courier.position == courier.position.toward(direction, 2)
   }
 
+  // Any other sprint stops after one tile. So it never goes straight through a hatch.
+  claim if succeeds
+      and move is :sprint(direction)
+      and (palace.tile(courier.position.toward(direction)) is :hatch
+        or not lets_through(palace.tile(courier.position.toward(direction, 2)), courier.soup)) {
+    result.courier.position == courier.position.toward(direction)
+  }
+
+  // A move is refused exactly when it isn't legal, and no move but a wait is spent on nothing.
+  claim succeeds == is_legal(palace, courier, move)
+  claim if succeeds and move is not :wait {
+    result.courier.position != courier.position or result.event is :served(_)
+  }
+
+  // The event tells the truth. The referee and the narrator go by it.
+  claim if succeeds {
+    match result.event {
+      :threw(flight) => courier.soup is :in_bowl and result.courier.soup == :flying(flight)
+      :caught(_) => courier.soup is :flying(_) and result.courier.soup is :in_bowl
+      :spilled(_) => courier.soup is :flying(_) and result.courier.soup is :spilled
+      :refilled => courier.soup is :spilled and result.courier.soup is :in_bowl
+      :served(customer) => courier.is_waiting[customer] and not result.courier.is_waiting[customer]
+      :nothing => result.courier.is_waiting == courier.is_waiting
+        and (result.courier.soup == courier.soup
+          or (courier.soup is :flying(_) and result.courier.soup is :flying(_)))
+    }
+  }
+
   // With a full bowl, a sprint is refused, and a step into a waiting customer isn't.
   claim if courier.soup is :in_bowl and move is :sprint(_) { fails }
   claim if courier.soup is :in_bowl
@@ -154,6 +182,18 @@ pub fn step(palace: Palace, courier: Courier, move: Move) -> Turn {
       } else {
         Turn { courier: Courier { ..courier, position }, event: :nothing }
       }
+    }
+  }
+}
+
+spec fn is_legal(palace: Palace, courier: Courier, move: Move) -> Bool {
+  match move {
+    :wait => true
+    :sprint(direction) => courier.soup is not :in_bowl
+      and lets_through(palace.tile(courier.position.toward(direction)), courier.soup)
+    :walk(direction) => match palace.tile(courier.position.toward(direction)) {
+      :customer(customer) => courier.soup is :in_bowl and courier.is_waiting[customer]
+      tile => lets_through(tile, courier.soup)
     }
   }
 }

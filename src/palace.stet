@@ -11,6 +11,13 @@ pub table Direction | dx: Int | dy: Int | arrow: Str {
 }
 
 pub fn Point.toward(self, direction: Direction, tiles: Int = 1) -> Point {
+  claim match direction {
+    :north => result.x == @x and result.y == @y - tiles
+    :west => result.x == @x - tiles and result.y == @y
+    :south => result.x == @x and result.y == @y + tiles
+    :east => result.x == @x + tiles and result.y == @y
+  }
+
   Point { x: @x + direction.dx * tiles, y: @y + direction.dy * tiles }
 }
 
@@ -44,6 +51,7 @@ pub type Palace {
   pub readonly kitchen: Point,
   tiles: List<Tile>,
 }
+  claim @tiles.size == @width * @height
 
 // Returns a palace that's solid wall apart from its kitchen, with a rim of sea.
 pub fn Palace.new(width: Size, height: Size, kitchen: Point) -> Palace {
@@ -67,10 +75,21 @@ pub fn Palace.tile(self, point: Point) -> Tile {
 
 pub fn Palace.put(edit self, point: Point, tile: Tile) {
   require @contains(point)
+  claim @width == old @width and @height == old @height and @kitchen == old @kitchen
+  claim every other: Point {
+    @tile(other) == if other == point { tile } else { (old self).tile(other) }
+  }
 
   @tiles[point.y * @width + point.x] = tile
 }
 
 pub fn Palace.has(self, tile: Tile) -> Bool { @tiles.has(tile) }
 
-pub fn Palace.has_customer(self, customer: Customer) -> Bool { @has(:customer(customer)) }
+pub fn Palace.has_customer(self, customer: Customer) -> Bool {
+  // Nobody on the map is left off the ticket.
+  claim every point: Point {
+    if @tile(point) == :customer(customer) { result }
+  }
+
+  @has(:customer(customer))
+}
