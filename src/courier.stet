@@ -8,6 +8,12 @@ pub type Move = walk(Direction) | sprint(Direction) | wait
 // decide where and when the soup comes down.
 pub data Flight { trampoline: Point, direction: Direction, landing: Point, moves_left: Int }
 
+// Whether the marker is true to the rules of flight, `flown` moves after the throw.
+pub spec fn Flight.follows_arc(self, palace: Palace, flown: Int) -> Bool {
+  arcs.comes_down(palace, @trampoline, @direction, @landing, flown + @moves_left)
+    and palace.contains(@landing)
+}
+
 pub type Soup = in_bowl | flying(Flight) | spilled
 
 pub data Courier {
@@ -64,6 +70,8 @@ pub fn step(palace: Palace, courier: Courier, move: Move) -> Turn {
         and result.courier.soup is :flying(next)
         and next.landing == flight.landing
         and next.moves_left == flight.moves_left - 1
+        and next.trampoline == flight.trampoline
+        and next.direction == flight.direction
     } else if result.courier.position == flight.landing
         and palace.tile(flight.landing) is :floor | :kitchen | :trampoline(_) {
       result.event == :caught(flight) and result.courier.soup is :in_bowl
@@ -80,6 +88,8 @@ pub fn step(palace: Palace, courier: Courier, move: Move) -> Turn {
         and result.event == :threw(flight)
         and flight.moves_left >= 1
         and move == :walk(flight.direction)
+        and flight.trampoline == result.courier.position
+        and flight.follows_arc(palace, 0)
     } else {
       result.courier.soup is :in_bowl
     }

@@ -52,6 +52,9 @@ pub type Palace {
   tiles: List<Tile>,
 }
   claim @tiles.size == @width * @height
+  claim every point: Point {
+    if not @is_inside_rim(point) { @tile(point) is :sea }
+  }
 
 // Returns a palace that's solid wall apart from its kitchen, with a rim of sea.
 pub fn Palace.new(width: Size, height: Size, kitchen: Point) -> Palace {
@@ -68,13 +71,17 @@ pub fn Palace.contains(self, point: Point) -> Bool {
   0 <= point.x < @width and 0 <= point.y < @height
 }
 
+fn Palace.is_inside_rim(self, point: Point) -> Bool {
+  0 < point.x < @width - 1 and 0 < point.y < @height - 1
+}
+
 // The sea goes on forever beyond the map.
 pub fn Palace.tile(self, point: Point) -> Tile {
   if @contains(point) { @tiles[point.y * @width + point.x] } else { :sea }
 }
 
 pub fn Palace.put(edit self, point: Point, tile: Tile) {
-  require @contains(point)
+  require @is_inside_rim(point)
   claim @width == old @width and @height == old @height and @kitchen == old @kitchen
   claim every other: Point {
     @tile(other) == if other == point { tile } else { (old self).tile(other) }
