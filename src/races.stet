@@ -3,6 +3,7 @@ import ./arcs
 import ./courier { Courier, Event, Move }
 import ./furnish
 import ./palace { Palace }
+import ./runs
 import ./seeds { Course, Seed }
 import ./solver
 
@@ -12,8 +13,8 @@ pub type Race {
   pub readonly rival_route: List<Move>,
   pub readonly best_route: List<Move>,
 }
-  claim is_clean_run(@palace, @rival_route)
-  claim is_clean_run(@palace, @best_route)
+  claim runs.is_clean(@palace, @rival_route)
+  claim runs.is_clean(@palace, @best_route)
   claim @best_route.size < @rival_route.size
 
 // The referee, who trusts neither the builder nor the solver. Returns none unless both routes hold.
@@ -23,6 +24,17 @@ pub fn Race.refereed(
   take rival_route: List<Move>,
   take best_route: List<Move>,
 ) -> Race? {
+  claim (result is not none)
+    == (runs.is_clean(palace, rival_route)
+      and runs.is_clean(palace, best_route)
+      and best_route.size < rival_route.size)
+  claim if result is some(race) {
+    race.seed == seed
+      and race.palace == palace
+      and race.rival_route == rival_route
+      and race.best_route == best_route
+  }
+
   if not is_clean_run(palace, rival_route) or not is_clean_run(palace, best_route) { return none }
   if best_route.size >= rival_route.size { return none }
   Race { seed, palace, rival_route, best_route }
@@ -30,8 +42,20 @@ pub fn Race.refereed(
 
 // Whether every move is legal, nothing is spilled, and the last move serves the last customer.
 pub fn is_clean_run(plan: Palace, route: [Move]) -> Bool {
+  claim result == runs.is_clean(plan, route)
+
   var state = Courier.new(plan)
-  for move in route {
+  for made, move in route {
+    invariant runs.last_turn(plan, route[..made]) is some(last) and last.courier == state
+    invariant every earlier in 0..=made {
+      runs.last_turn(plan, route[..earlier]) is some(turn) and turn.courier.soup is not :spilled
+    }
+
+    prove route[..made + 1][..made] == route[..made]
+    prove if runs.is_clean(plan, route) {
+      runs.last_turn(plan, route[..made + 1]) is some(next) and next.courier.soup is not :spilled
+    }
+
     if state.is_finished() { return false }
     turn = courier.step(plan, state, move) catch _ { return false }
     if turn.event is :spilled(_) { return false }
@@ -44,6 +68,8 @@ pub fn is_clean_run(plan: Palace, route: [Move]) -> Bool {
 // Proposes palaces until one is good enough. A change to how they're made, or to what's good
 // enough, changes the palaces of seeds that players have already shared.
 pub fn generate(seed: Seed) -> Race uses nothing {
+  claim result.seed == seed
+
   var rng = seed.rng()
   loop {
     plan = furnish.propose(seed.course, edit rng)
