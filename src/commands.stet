@@ -38,6 +38,19 @@ pub fn parse(line: Str) -> Command {
 
 // `fresh_number` names the next palace, if the player asks for one and gives no name.
 pub fn answer(edit game: Game, command: Command, fresh_number: Size) -> List<Line> {
+  // Asking costs nothing, and only `new` changes the palace or the rival.
+  claim if command is :hint | :rival | :help | :quit | :unknown { game == old game }
+  claim if command is not :new(_) { game.race == old game.race }
+
+  // A line of moves is played once, and a fresh start is in the kitchen.
+  claim if command is :moves(line) {
+    (old game.route).is_prefix_of(game.route) and game.route.is_prefix_of(old game.route + line)
+  }
+
+  claim if command is :undo { game.route.is_prefix_of(old game.route) }
+  claim if command is :restart { game.route.is_empty() }
+  claim if command is :new(_) { game == old game or game.route.is_empty() }
+
   match command {
     :moves(route) => {
       report = game.play(route)

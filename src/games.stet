@@ -3,13 +3,25 @@ import ./courier { Courier, Event, Move, Refusal, Turn }
 import ./menu { Menu }
 import ./palace { Point }
 import ./races { Race }
+import ./runs
 
 pub type Game {
   pub readonly race: Race,
   pub readonly menu: Menu,
+  pub readonly route: List<Move> = [],  // the moves made, and not taken back
   turns: List<Turn> = [],
   line_starts: List<Size> = [],  // how many turns came before each line that made a move
 }
+  // There's one turn for each move, and it's what the rules make of the moves so far.
+  claim @turns.size == @route.size
+  claim every index, turn in @turns { runs.last_turn(@race.palace, @route[..index + 1]) == turn }
+
+  // The lines share out all the turns, and each has some. So undo leads back to the kitchen.
+  claim @line_starts.first() == if @turns.is_empty() { none } else { 0 }
+  claim every start in @line_starts { start < @turns.size }
+  claim every later in 0..@line_starts.size {
+    every earlier in 0..later { @line_starts[earlier] < @line_starts[later] }
+  }
 
 // What came of a line of moves.
 pub data Report {
@@ -20,11 +32,20 @@ pub data Report {
 
 pub type Verdict = won | tied | lost
 
-pub fn Game.new(take race: Race) -> Game uses nothing { Game { menu: Menu.new(race.seed), race } }
+pub fn Game.new(take race: Race) -> Game uses nothing {
+  claim result.race == race and result.route.is_empty()
 
-pub fn Game.courier(self) -> Courier { @turns.last()?.courier else Courier.new(@race.palace) }
+  Game { menu: Menu.new(race.seed), race }
+}
 
-pub fn Game.moves(self) -> Size { @turns.size }
+pub fn Game.courier(self) -> Courier {
+  claim runs.last_turn(@race.palace, @route) is some(turn) and result == turn.courier
+
+  prove @route[..@route.size] == @route
+  @turns.last()?.courier else Courier.new(@race.palace)
+}
+
+pub fn Game.moves(self) -> Size { @route.size }
 
 pub fn Game.splats(self) -> List<Point> {
   @turns.filter_map(turn => if turn.event is :spilled(point) { point } else { none })
@@ -32,31 +53,68 @@ pub fn Game.splats(self) -> List<Point> {
 
 // Stops at a refusal or a spill, since the rest of the line was planned without it, and at the end
 // of the game.
-pub fn Game.play(edit self, route: [Move]) -> Report {
+pub fn Game.play(edit self, line: [Move]) -> Report {
+  claim @race == old @race and @menu == old @menu
+
+  // Each move that's reported is counted once, and no other is.
+  claim result.events.size + result.skipped == line.size
+  claim @route == old @route + line[..result.events.size]
+  claim every index, event in result.events { event == @turns[old @turns.size + index].event }
+  claim @line_starts
+    == if result.events.is_empty() {
+      old @line_starts
+    } else {
+      old @line_starts + [old @turns.size]
+    }
+
+  // A move is only dropped if the rules forbid it, or it follows a spill.
+  claim if result.skipped > 0 {
+    runs.last_turn(@race.palace, @route + [line[result.events.size]]) is none
+      or result.events.last() is some(:spilled(_))
+  }
+
+  spec before = self
   var events = List<Event>()
-  for move in route {
+  for made, move in line {
+    invariant events.size == made and @route == before.route + line[..made]
+    invariant @race == before.race and @menu == before.menu
+    invariant every index, event in events { event == @turns[before.turns.size + index].event }
+    invariant @line_starts
+      == if made == 0 { before.line_starts } else { before.line_starts + [before.turns.size] }
+
+    prove (@route + [move])[..@route.size] == @route
     if @courier().is_finished() { break }
     turn = courier.step(@race.palace, @courier(), move) catch refusal {
-      return Report { skipped: route.size - events.size, events, refusal }
+      return Report { skipped: line.size - events.size, events, refusal }
     }
 
     if events.is_empty() { @line_starts.push(@turns.size) }
+    @route.push(move)
     @turns.push(turn)
     events.push(turn.event)
     if turn.event is :spilled(_) { break }
   }
 
-  Report { skipped: route.size - events.size, events, refusal: none }
+  Report { skipped: line.size - events.size, events, refusal: none }
 }
 
 // Takes back the last line of moves. Returns false if there's none.
 pub fn Game.undo(edit self) -> Bool {
+  claim @race == old @race and @menu == old @menu
+  claim result == (old @moves() > 0)
+  claim @route == (old @route)[..(old @line_starts).last() else 0]
+  claim @line_starts == (old @line_starts)[..max(old @line_starts.size - 1, 0)]
+
   start = @line_starts.pop() else return false
+  @route.truncate(start)
   @turns.truncate(start)
   true
 }
 
 pub fn Game.restart(edit self) {
+  claim @race == old @race and @menu == old @menu and @route.is_empty()
+
+  @route.clear()
   @turns.clear()
   @line_starts.clear()
 }
@@ -64,6 +122,7 @@ pub fn Game.restart(edit self) {
 // Returns none until everyone has been served.
 pub fn Game.verdict(self) -> Verdict? {
   claim (result == :won) == (@courier().is_finished() and @moves() < @race.rival_route.size)
+  claim (result == :tied) == (@courier().is_finished() and @moves() == @race.rival_route.size)
   claim (result is none) == not @courier().is_finished()
 
   rival_moves = @race.rival_route.size
@@ -75,4 +134,31 @@ pub fn Game.verdict(self) -> Verdict? {
 pub fn Game.rival_served(self) -> Size {
   races.replay(@race.palace, Courier.new(@race.palace), @race.rival_route.first_items(@moves()))
     .count(event => event is :served(_))
+}
+
+// In any race, a player who makes the rival's moves ties, and one who makes the best moves wins.
+pub fn can_be_tied_and_won(race: Race) -> Bool {
+  claim result
+
+  verdict_for(race, race.rival_route) == :tied and verdict_for(race, race.best_route) == :won
+}
+
+fn verdict_for(race: Race, route: [Move]) -> Verdict? {
+  claim if runs.is_clean(race.palace, route) {
+    result is not none
+      and (result == :won) == (route.size < race.rival_route.size)
+      and (result == :tied) == (route.size == race.rival_route.size)
+  }
+
+  var game = Game.new(race)
+  _report = game.play(route)
+  spec made = _report.events.size
+  prove game.route == route[..made]
+  prove if made < route.size { game.route + [route[made]] == route[..made + 1] }
+  prove game.route[..made] == game.route
+  prove if made > 0 {
+    runs.last_turn(race.palace, route[..made]) == game.turns[made - 1]
+  }
+
+  game.verdict()
 }

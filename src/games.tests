@@ -59,3 +59,5 @@ test "restart goes back to the kitchen, with nothing to undo" (lines: List<List<
   game.restart()
   expect game == small_game()
 }
+
+expect can_be_tied_and_won(small_game().race)
