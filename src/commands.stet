@@ -3,6 +3,7 @@ import ./advice
 import ./courier { Move }
 import ./games { Game }
 import ./narrator
+import ./picture
 import ./races
 import ./routes
 import ./seeds
@@ -50,6 +51,11 @@ pub fn answer(edit game: Game, command: Command, fresh_number: Size) -> List<Lin
   claim if command is :undo { game.route.is_prefix_of(old game.route) }
   claim if command is :restart { game.route.is_empty() }
   claim if command is :new(_) { game == old game or game.route.is_empty() }
+
+  // Whenever the game changes, the player is shown its map as it now stands.
+  claim if game != old game {
+    screen.starts_with_map(result, game, picture.possible_throws(game.race.palace, game.courier()))
+  }
 
   match command {
     :moves(route) => {

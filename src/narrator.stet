@@ -72,6 +72,14 @@ fn explain(game: Game, refusal: Refusal) -> Text {
 
 // The lines below the map.
 pub fn status(game: Game) -> List<Text> {
+  // The words give the same count as the marker.
+  claim if not game.courier().is_finished() and game.courier().soup is :flying(flight) {
+    result.size == 2
+      and (
+        "Soup in the air! It lands in " + decimal_with_commas(flight.moves_left) + " move"
+      ).is_prefix_of(result[1])
+  }
+
   if game.verdict() is some(verdict) { return ending(game, verdict) }
 
   state = game.courier()

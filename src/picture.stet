@@ -41,16 +41,89 @@ fn cell(text: Str, ink: Paint, ground: Paint) -> Run {
   }
 }
 
+// How a count reads on the map, as in " X4" or "X12".
+spec fn label(symbol: u8, count: Int) -> [u8] {
+  ([symbol] + signed_decimal(count)).pad_start(3, ' ')
+}
+
+// Only a marker or a preview ends in a digit.
+spec fn has_count(text: [u8]) -> Bool { text.last() is some(byte) and '0' <= byte <= '9' }
+
+spec fn reads(rows: [List<Run>], point: Point, text: [u8]) -> Bool {
+  0 <= point.y < rows.size
+    and 0 <= point.x < rows[point.y].size
+    and rows[point.y][point.x].text == text
+}
+
+// Whether soup in the air has its marker drawn on the tile where it will land, with its count.
+pub spec fn shows_marker(rows: [List<Run>], state: Courier) -> Bool {
+  :flying(flight) = state.soup else return true
+  symbol: u8 = if flight.landing == state.position { '@' } else { 'X' }
+  reads(rows, flight.landing, label(symbol, flight.moves_left))
+}
+
+// Whether this tile shows the count of a throw that would land on it.
+spec fn shows_preview(rows: [List<Run>], point: Point, throws: [Flight]) -> Bool {
+  any flight in throws {
+    flight.landing == point and reads(rows, point, label('?', flight.moves_left))
+  }
+}
+
+// Whether every count on the map is a preview of one of these throws, or is on the `marked` tile.
+spec fn has_no_false_count(
+  rows: [List<Run>],
+  names: [Text],
+  throws: [Flight],
+  marked: Point?,
+) -> Bool {
+  every y, row in rows {
+    every x, run in row {
+      if has_count(run.text) and not names.has(run.text) {
+        (marked is some(point) and point.x == x and point.y == y) or any flight in throws {
+          flight.landing.x == x
+            and flight.landing.y == y
+            and run.text == label('?', flight.moves_left)
+        }
+      }
+    }
+  }
+}
+
+// Whether the map shows the marker, previews each of these throws, and has no other count on it.
+// The courier is drawn over a preview, and two previews on one tile show as either.
+pub spec fn keeps_count(
+  rows: [List<Run>],
+  state: Courier,
+  names: [Text],
+  throws: [Flight],
+) -> Bool {
+  marked = if state.soup is :flying(flight) { some(flight.landing) } else { none }
+  shows_marker(rows, state)
+    and has_no_false_count(rows, names, throws, marked)
+    and every flight in throws {
+      flight.landing == state.position or shows_preview(rows, flight.landing, throws)
+    }
+}
+
 pub fn draw(scene: Scene) -> List<List<Run>> {
+  claim result.size == scene.palace.height
+  spec throws = possible_throws(scene.palace, scene.courier)
+  claim keeps_count(result, scene.courier, scene.names, throws)
+
   var rows = List.filled_by(
     scene.palace.height,
     y => List.filled_by(scene.palace.width, x => draw_tile(scene, Point { x, y })),
   )
   for point in scene.splats {
+    invariant has_no_false_count(rows, scene.names, [], none)
+
     draw_splat(edit rows[point.y][point.x], scene.palace.tile(point))
   }
 
-  for flight in possible_throws(scene.palace, scene.courier) {
+  for drawn, flight in possible_throws(scene.palace, scene.courier) {
+    invariant has_no_false_count(rows, scene.names, throws, none)
+    invariant every earlier in throws[..drawn] { shows_preview(rows, earlier.landing, throws) }
+
     rows[flight.landing.y][flight.landing.x] = cell(countdown("?", flight), :ink, :white)
   }
 
@@ -63,6 +136,17 @@ pub fn draw(scene: Scene) -> List<List<Run>> {
 
 // The throws that are one step away.
 pub fn possible_throws(plan: Palace, state: Courier) -> List<Flight> {
+  // Each preview is the flight that the step would start, and no throw goes without one.
+  claim every flight in result {
+    courier.step(plan, state, :walk(flight.direction)) returns turn and turn.event == :threw(flight)
+  }
+
+  claim every direction: Direction {
+    if courier.step(plan, state, :walk(direction)) returns turn and turn.event is :threw(flight) {
+      result.has(flight)
+    }
+  }
+
   var flights = List<Flight>()
   for direction in Direction.all {
     turn = courier.step(plan, state, :walk(direction)) catch _ { continue }
@@ -73,6 +157,8 @@ pub fn possible_throws(plan: Palace, state: Courier) -> List<Flight> {
 }
 
 fn draw_tile(scene: Scene, point: Point) -> Run {
+  claim not has_count(result.text) or scene.names.has(result.text)
+
   match scene.palace.tile(point) {
     :floor => cell(" . ", :grout, if (point.x + point.y) % 2 == 0 { :tile } else { :other_tile })
     :kitchen => cell("POT", :white, :copper)
@@ -103,9 +189,15 @@ fn draw_splat(edit run: Run, tile: Tile) {
 
 // Draws the soup, the path that it has yet to fly, and its marker.
 fn draw_flight(edit rows: List<List<Run>>, plan: Palace, flight: Flight) {
+  claim reads(rows, flight.landing, label('X', flight.moves_left))
+  claim adds_no_count(old rows, rows, flight.landing)
+
+  spec before = rows
   path = arcs.trace_throw(plan, flight.trampoline, flight.direction).path
   flown = path.size - flight.moves_left
   for point in path[flown..] {
+    invariant adds_no_count(before, rows, flight.landing)
+
     edit run = rows[point.y][point.x]
     if plan.tile(point) is :floor | :wall {
       run.text = if plan.tile(point) is :wall { "#+#" } else { " + " }
@@ -134,4 +226,16 @@ fn draw_courier(state: Courier) -> Run {
   }
 }
 
-fn countdown(symbol: Str, flight: Flight) -> Text { "{symbol}{flight.moves_left}".pad_start(3) }
+fn countdown(symbol: Str, flight: Flight) -> Text {
+  claim if symbol.size == 1 { result == label(symbol[0], flight.moves_left) }
+
+  "{symbol}{flight.moves_left}".pad_start(3)
+}
+
+spec fn adds_no_count(before: [List<Run>], after: [List<Run>], except: Point) -> Bool {
+  after.size == before.size and every y, row in after {
+    row.size == before[y].size and every x, run in row {
+      (x == except.x and y == except.y) or run.text == before[y][x].text or not has_count(run.text)
+    }
+  }
+}
