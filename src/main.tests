@@ -76,3 +76,17 @@ test "new keeps the size of palace, and a bad seed keeps the game" with scenario
     expect run_command("snack-a", input: ".\nnew a_b\n.\n").stdout.contains("Moves 2 ")
   })
 }
+
+test "the program prints each answer whole, in order, and nothing else" with scenarios {
+  typed = ["waasd", "wD", "hint", "Dds", "u", "rival", "w", "restart", "quit"]
+  var game = Game.new(race_for("snack-1"))
+  var lines = screen.welcome() + screen.board(game, narrator.ticket(game))
+  for line in typed {
+    lines.append(commands.answer(edit game, commands.parse(line), 0))
+  }
+
+  expected = lines.map(line => line.map(run => run.text).join("") + "\n").join("")
+  with_tool(() => {
+    expect run_command("snack-1", input: typed.join("\n")).stdout == expected
+  })
+}

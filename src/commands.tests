@@ -1,0 +1,132 @@
+// These tests type lines, and judge the answers by nothing but what a player can read in them.
+import extra/tui
+import ./palace { Direction, Point }
+import ./samples { small_game }
+import ./seeds { Course, Seed }
+
+// `words` is all that's below the map, on one line.
+data Seen { map: List<Text>, words: Text }
+
+fn type_in(edit game: Game, text: Str) -> Seen {
+  lines = answer(edit game, parse(text), 0).map(line => tui.format_runs(line, :plain))
+  height = lines.find_last_where(line => line.contains("~~~")).map(index => index + 1) else 0
+  Seen { map: copy lines[..height], words: lines[height..].join(" ") }
+}
+
+// Returns the first tile that has this text, and the count that follows it, if any.
+fn Seen.find(self, symbol: Str) -> (Point, Int?)? {
+  for y, row in @map {
+    for x in 0..row.size / 3 {
+      if row[3 * x..3 * x + 3].cut_text(symbol).1 is some(rest) {
+        return (Point { x, y }, rest.to_int())
+      }
+    }
+  }
+
+  none
+}
+
+// Returns the rest of the sentence that starts with these words.
+fn Seen.sentence(self, start: Str) -> Str? { (try @words.cut_text(start).1).cut('.').0 }
+
+fn Seen.status(self) -> Str { @words.cut_text("Moves ").1 else panic("there's no status") }
+
+// Follows directions such as "in 3 moves, 4 east and 1 north of you", to a tile and a count.
+fn follow(origin: Point, directions: Str) -> (Point, Int?) {
+  words = directions.words().list()
+  var point = origin
+  for index, word in words {
+    if Direction.from_name(word) is some(direction) {
+      point = point.toward(direction, words[index - 1].to_int() else panic("no distance"))
+    }
+  }
+
+  (point, words[1].to_int())
+}
+
+fn check_move(before: Seen, key: Str, after: Seen) {
+  (you, count_on_you) = after.find("@") else panic("the courier isn't on the map")
+  marker = if count_on_you is none { after.find("X") } else { (you, count_on_you) }
+  expect after.sentence("It lands ").map(directions => follow(you, directions)) == marker
+
+  // A throw is marked just as it was previewed, and a step that had no preview throws nothing.
+  if before.find(`\@/`) is not none {
+    way = "wasd".find_bytes(key).map(index => ["north", "west", "south", "east"][index])
+    preview = before.sentence("Step {way else "nowhere"} to throw: it would land ")
+    expect preview.map(directions => follow(you, directions)) == marker
+  }
+}
+
+test "at each point on the rival's route, every key does what the screen said, and can be undone" {
+  set_time_limit(120s)
+  var game = Game.new(races.generate(Seed { course: each(Course.all), name: "7" }))
+  route = routes.spell(game.race.rival_route)
+  for made in 0..route.size - 1 {
+    before = type_in(edit game, "")
+    for key in "w a s d W A S D .".words() {
+      after = type_in(edit game, key)
+      if after.words.contains("(1 move not made.)") {
+        expect after.map == before.map and after.status() == before.status()
+        continue
+      }
+
+      expect after.status().starts_with("{made + 1} | Rival {route.size} ")
+      check_move(before, key, after)
+      undone = type_in(edit game, "undo")
+      expect undone.map == before.map and undone.status() == before.status()
+    }
+
+    _ = type_in(edit game, route[made..made + 1])
+  }
+
+  ending = type_in(edit game, route.last_bytes(1))
+  expect ending.words.contains("You took {route.size} moves, with 0 spills.")
+  expect ending.words.contains("A dead heat.")
+}
+
+// In the small game, these serve, throw, chase, spill, refill and walk into walls.
+table Typed | text: Str {
+  west      | "a"
+  east      | "d"
+  chase     | "sDDw"
+  waits     | "..."
+  wall      | "w.."
+  hint      | "hint"
+  rival     | "rival"
+  typo      | "ddx"
+  undo      | "undo"
+  restart   | "restart"
+}
+
+type Session = List<Typed> where it.size <= 24
+
+test "a session leaves the same game as just the lines that weren't taken back" (session: Session) {
+  var game = small_game(), kept = List<Text>()
+  for typed in session {
+    before = type_in(edit game, "")
+    _ = type_in(edit game, typed.text)
+    after = type_in(edit game, "")
+    match typed {
+      :undo => _ = kept.pop()
+      :restart => kept.clear()
+      :hint | :rival | :typo => {}
+      :west | :east | :chase | :waits | :wall => if after != before { kept.push(typed.text) }
+    }
+
+    var plain = small_game()
+    for line in kept { _ = type_in(edit plain, line) }
+    expect after == type_in(edit plain, "")
+  }
+}
+
+test "a catch that leaves a customer behind for good comes with a warning" {
+  var game = small_game()
+  expect type_in(edit game, "dsDDw").words.contains("There's no way to finish from here")
+}
+
+test "new SEED gives a friend's game, whatever was played before" {
+  var game = small_game()
+  _ = type_in(edit game, "ad")
+  _ = type_in(edit game, "new Snack-3")
+  expect game == Game.new(races.generate(Seed { course: :snack, name: "3" }))
+}
