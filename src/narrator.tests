@@ -46,3 +46,21 @@ test "the ending gives both scores and the seed" {
   expect told("...adsDDwd").has("The rival wins, and has already washed up.")
   expect told("...adsDDwd").has("A perfect service takes 7.")
 }
+
+test "each refusal gives its own reason" {
+  game = small_game()
+  guest = game.menu.guests[1].name
+  expect explain(game, :wall) == "There's no way through there."
+  expect explain(game, :hatch_too_tight).contains("hatch")
+  expect explain(game, :hungry_gargoyle).contains("gargoyle")
+  expect explain(game, :nothing_to_serve(1)) == "{guest} peers into your empty bowl."
+  expect explain(game, :already_served(1)) == "{guest} couldn't manage another drop."
+}
+
+test "a splat says what the soup hit" {
+  game = small_game()
+  expect splatter(game, at(3, 0)).contains("The sea")
+  expect splatter(game, at(5, 1)).contains("hits the wall")
+  expect splatter(game, at(5, 2)).contains("The gargoyle")
+  expect splatter(game, at(8, 1)).contains(game.menu.guests[1].name)
+}

@@ -86,3 +86,15 @@ test "in a long random walk, soup lands where and when the drawn marker said" {
     if state.soup is :spilled and rng.below(20) == 0 { state.soup = :in_bowl }
   }
 }
+
+test "two throws that would land on one tile share it, and the courier hides one that comes back" {
+  var drawn = sketch(["K2.1", "1###", "3..."])
+  drawn.put(at(4, 1), :trampoline(Trampoline { reach: 2, tilt: :south }))
+  drawn.put(at(1, 3), :trampoline(Trampoline { reach: 3, tilt: :east }))
+  expect possible_throws(drawn, Courier.new(drawn)).map(flight => flight.landing)
+    == [at(4, 3), at(4, 3)]
+  expect map_after(drawn, "")[2] == "(3> .  .  ?4"
+
+  drawn.put(at(4, 1), :trampoline(Trampoline { reach: 3, tilt: :west }))
+  expect map_after(drawn, "")[0] == `\@/(2) . <3)`
+}
