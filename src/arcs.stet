@@ -79,12 +79,6 @@ pub fn trace_throw(palace: Palace, start: Point, direction: Direction) -> Arc {
   :trampoline(first) = palace.tile(start) else panic("a throw starts on a trampoline")
   var tiles_left = Int(first.reach)
   loop {
-    invariant if arc.path.is_empty() {
-      soup == start and heading == direction
-    } else {
-      arc.path[0] == start.toward(direction) and soup == arc.path[arc.path.size - 1]
-    }
-
     invariant tiles_left > 0 and palace.tile(soup) is not :sea
     invariant air_after(palace, start, direction, arc.path.size)
       == Air { over: soup, heading, tiles_left, slack: [start] + arc.bounces }

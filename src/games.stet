@@ -41,7 +41,6 @@ pub fn Game.new(take race: Race) -> Game uses nothing {
 pub fn Game.courier(self) -> Courier {
   claim runs.last_turn(@race.palace, @route) is some(turn) and result == turn.courier
 
-  prove @route[..@route.size] == @route
   @turns.last()?.courier else Courier.new(@race.palace)
 }
 
@@ -77,7 +76,6 @@ pub fn Game.play(edit self, line: [Move]) -> Report {
   var events = List<Event>()
   for made, move in line {
     invariant events.size == made and @route == before.route + line[..made]
-    invariant @race == before.race and @menu == before.menu
     invariant every index, event in events { event == @turns[before.turns.size + index].event }
     invariant @line_starts
       == if made == 0 { before.line_starts } else { before.line_starts + [before.turns.size] }
@@ -143,6 +141,7 @@ pub fn can_be_tied_and_won(race: Race) -> Bool {
   verdict_for(race, race.rival_route) == :tied and verdict_for(race, race.best_route) == :won
 }
 
+// Plays the route as one line of a new game.
 fn verdict_for(race: Race, route: [Move]) -> Verdict? {
   claim if runs.is_clean(race.palace, route) {
     result is not none
@@ -153,12 +152,8 @@ fn verdict_for(race: Race, route: [Move]) -> Verdict? {
   var game = Game.new(race)
   _report = game.play(route)
   spec made = _report.events.size
-  prove game.route == route[..made]
   prove if made < route.size { game.route + [route[made]] == route[..made + 1] }
   prove game.route[..made] == game.route
-  prove if made > 0 {
-    runs.last_turn(race.palace, route[..made]) == game.turns[made - 1]
-  }
 
   game.verdict()
 }

@@ -192,12 +192,9 @@ fn draw_flight(edit rows: List<List<Run>>, plan: Palace, flight: Flight) {
   claim reads(rows, flight.landing, label('X', flight.moves_left))
   claim adds_no_count(old rows, rows, flight.landing)
 
-  spec before = rows
   path = arcs.trace_throw(plan, flight.trampoline, flight.direction).path
   flown = path.size - flight.moves_left
   for point in path[flown..] {
-    invariant adds_no_count(before, rows, flight.landing)
-
     edit run = rows[point.y][point.x]
     if plan.tile(point) is :floor | :wall {
       run.text = if plan.tile(point) is :wall { "#+#" } else { " + " }

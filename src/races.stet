@@ -51,7 +51,6 @@ pub fn is_clean_run(plan: Palace, route: [Move]) -> Bool {
       runs.last_turn(plan, route[..earlier]) is some(turn) and turn.courier.soup is not :spilled
     }
 
-    prove route[..made + 1][..made] == route[..made]
     prove if runs.is_clean(plan, route) {
       runs.last_turn(plan, route[..made + 1]) is some(next) and next.courier.soup is not :spilled
     }

@@ -40,8 +40,6 @@ pub proof fn nobody_goes_hungry(plan: Palace, route: [Move], seat: Point, custom
   require plan.tile(seat) == :customer(customer)
   claim any index in 0..route.size { serves(plan, route, index, customer) }
 
-  prove route[..route.size] == route
-
   waits_until_served(plan, route, route.size, customer)
 }
 
@@ -51,8 +49,8 @@ proof fn waits_until_served(plan: Palace, route: [Move], made: Int, customer: Cu
   claim any index in 0..made { serves(plan, route, index, customer) }
 
   if made > 0 {
-    prove route[..made][..made - 1] == route[..made - 1]
     if last_turn(plan, route[..made - 1]) is some(before) and before.courier.is_waiting[customer] {
+      // They were waiting until this move, so it's the one that served them.
       prove serves(plan, route, made - 1, customer)
     } else {
       waits_until_served(plan, route, made - 1, customer)
