@@ -21,6 +21,16 @@ test "the referee wants two clean runs, and a rival who can be beaten" {
 
 expect is_fair(45, 40) and is_fair(60, 40) and not is_fair(44, 40) and not is_fair(61, 40)
 
+// Few seeds come near one of these limits, so the pinned games alone could miss a change to it.
+test "the limits that choose a seed's palace are the ones that they always were" {
+  expect is_fair(28, 24) and not is_fair(27, 24)
+  expect not is_fair(46, 41) and not is_fair(59, 39)
+  expect Course.all.map(course => (course.moves, course.throws, course.bounces))
+    == [(35, 3, 1), (60, 5, 1), (120, 7, 2)]
+  expect is_lively(:snack, sketch(["K1.1.11.a"]), route(".".repeat(27) + "dddddddd"))
+  expect not is_lively(:snack, sketch(["K1.11.a"]), route("dddddd"))
+}
+
 test "a lively route is short, and has enough throws and a combination" {
   expect is_lively(:snack, sketch(["K1.1.11.a"]), route("dddddddd"))
   expect not is_lively(:snack, sketch(["K1.1.11.a"]), route(".".repeat(28) + "dddddddd"))
