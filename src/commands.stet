@@ -43,7 +43,9 @@ pub fn answer(edit game: Game, command: Command, fresh_number: Size) -> List<Lin
   claim if command is :hint | :rival | :help | :quit | :unknown { game == old game }
   claim if command is not :new(_) { game.race == old game.race }
 
-  // A line of moves is played once, and a fresh start is in the kitchen.
+  // A line is played or taken back exactly once, and a fresh start is in the kitchen.
+  claim if command is :moves(line) { game == played(old game, line) }
+  claim if command is :undo { game == undone(old game) }
   claim if command is :moves(line) {
     (old game.route).is_prefix_of(game.route) and game.route.is_prefix_of(old game.route + line)
   }
@@ -85,6 +87,17 @@ pub fn answer(edit game: Game, command: Command, fresh_number: Size) -> List<Lin
     :quit => screen.say(["Mind the step. This palace was {game.race.seed.text()}."])
     :unknown => screen.say(["I didn't catch that. Move with w a s d, or type help."])
   }
+}
+
+// These two are for claims, which can't make a call that edits.
+fn played(take game: Game, line: [Move]) -> Game {
+  _ = game.play(line)
+  game
+}
+
+fn undone(take game: Game) -> Game {
+  _ = game.undo()
+  game
 }
 
 expect parse(" dW. ") == :moves([:walk(:east), :sprint(:north), :wait])
