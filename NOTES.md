@@ -6,14 +6,15 @@
   so a player who spills can still win.
 
 ## Rules that must always hold
-1. Soup lands exactly where and when the marker promised, whatever I do meanwhile.
+1. Soup lands exactly where and when the preview and the marker promised, whatever I do meanwhile.
 2. If my bowl is under the soup when it lands on open floor, I catch it.
 3. Every palace can be finished without a spill, in fewer moves than the rival takes.
 4. The rival's score is the length of a legal route, which I could type in myself.
 5. Nobody walks through a wall. With soup I can't sprint, use a hatch or pass a gargoyle, and with
    an empty bowl I can.
 6. A customer is only served from a full bowl, and I've only finished when all of them are.
-7. My friend gets the same palace and the same rival from the same seed.
+7. My friend gets the same palace, menu and rival from the same seed.
+8. My score counts each move that I made and didn't take back, once.
 
 ## Other rules that a player would notice
 - Soup flies one tile a move, starting with the move after the throw. The courier moves first, and
@@ -21,6 +22,8 @@
 - A trampoline is slack for the rest of a throw once it has been used, so soup that comes back to
   it lands there. Standing on a trampoline doesn't stop a bounce, and catching soup on one doesn't
   throw it again.
+- If two throws from where the courier stands would land on one tile, its `?` has the count of just
+  one. The courier hides a `?` on their own tile. The lines below the map give every throw.
 - Soup that would leave the map falls in the sea at its rim.
 - A sprint goes straight. It stops after one tile if that's a hatch, or if the next is blocked.
 - Serving takes a move, and leaves the courier where they stand. One bowl feeds everyone, in any
@@ -29,10 +32,11 @@
 - A refused move is free. A refusal, a spill or the last customer drops the rest of the line. A line
   with a character that isn't a move makes no move at all.
 - `undo` takes back a whole line. Hints and undoing don't affect the score.
-- Throws are one-way, so a catch can leave no way to finish without a spill. The game then says so.
+- Throws are one-way, so a catch can leave no way to finish without a spill. The game says so after
+  a line that has a catch and ends with a full bowl.
 - The rival takes the shortest way to each customer in the ticket's order, and isn't on the map. The
   best route is at least 4 moves shorter, and the rival's is 1/8 to 1/2 longer than it.
-- Every palace has a gargoyle, a hatch and a combination on its best route, and no customer can be
+- Every palace has a gargoyle and a hatch, its best route has a combination, and no customer can be
   reached without a throw.
 - A seed is SIZE-NAME, in letters, digits and dashes, and capitals make no difference. A name by
   itself is a lunch. A bad seed on the command line exits with 2.

@@ -21,26 +21,53 @@ and catches it. `help` has the map's key, and there are also `hint`, `rival`, `u
 `new` and `quit`. The map is in color on a terminal, unless NO_COLOR is set.
 
 ## What's proved
-These hold for any move on any floor plan (src/courier.stet):
-- Whatever you do, the marker stays put and counts down by one a move, and the soup lands on it when
-  the count runs out. You catch it exactly when you're there, on open floor. Drawing the marker, and
-  working out the arc that places it, are only tested.
-- Soup leaves your bowl exactly when you carry it onto a trampoline.
-- Nobody crosses a wall. With soup you can't sprint, or enter a hatch or a gargoyle's doorway, and
-  with an empty bowl you can.
-- A customer is served exactly when you walk into them with soup, and you've finished only when
-  they all are. Spilled soup is only replaced in the kitchen.
+These hold on any floor plan, for every call that returns. They don't rule out a crash.
 
-And you win exactly when you've finished in fewer moves than the rival's route has (src/games.stet).
-Counting your moves is only tested.
+**Moves** (src/courier.stet)
+- A move is refused exactly when it runs into a wall, the sea or a customer that you can't serve, or
+  when you try a sprint, a hatch or a gargoyle's doorway with soup. Any other step or sprint moves
+  you or serves someone. A sprint covers two tiles, but stops in a hatch or before an obstacle.
+- Soup leaves your bowl exactly when you carry it onto a trampoline, and spilled soup is only
+  replaced in the kitchen.
+- A customer is served exactly when you walk into them with soup while they're waiting. Nobody
+  finishes without serving everyone on the map (src/runs.stet).
+
+**The marker** (src/arcs.stet, src/courier.stet, src/picture.stet)
+- A throw is marked where and when its arc comes down, through any combination and tilt. The arc
+  goes a tile at a time, stays on the map and ends.
+- Whatever you do, the marker stays put and counts down by one a move, and the soup lands on it when
+  the count runs out. You catch it exactly when you're there, on open floor.
+- Each command that changes the game answers with a map that has the marker and its count on that
+  tile. Each `?` has the tile and count that a throw one step away would get. Every such throw has a
+  `?` on its landing tile, unless you're standing there. No other tile shows a count.
+- The sentence about soup in the air is made with the marker's count. Its directions, and the
+  sentences that preview a throw, are only tested.
+
+**The score** (src/games.stet, src/commands.stet)
+- Through any play, undo and restart, your game is a route of legal moves from the kitchen, and your
+  score is its length. A move that you typed is only dropped once the line has reached a refusal, a
+  spill or the end of the game. `undo` takes back just the last line that made a move.
+- `hint`, `rival` and `help` change nothing, and only `new` changes the palace or the rival.
+- You win exactly when you've finished in fewer moves than the rival, and tie in as many.
+
+**The rival** (src/races.stet)
+- The referee accepts exactly the routes that are legal from the kitchen, spill nothing and end by
+  serving the last customer.
+- Every race has two of those, the rival's and a shorter one. Making the rival's moves ties, and
+  making the shorter one's wins.
 
 ## What's checked at run time
-Before a palace is shown, a referee replays the rival's route and a shorter one under those rules.
-Each has to be legal, spill nothing and end by serving the last customer. It's proved that no race
-skips this check (src/races.stet). The referee itself is only tested.
+The builder and the solver aren't proved. So that last rule holds because the referee replays both
+routes before each palace is shown, and the program stops if either is rejected.
 
 ## What's only tested
-- That a seed finds a palace, and always the same one. The builder tries until one passes, which
-  took at most 3 seconds in a trial of 3,400 seeds.
-- That hints and the "perfect service" are the shortest routes with no spill.
-- Combinations, undo, and all that's printed. test/play.sh plays each size of palace to the end.
+- That a seed finds a palace. The builder tries until one passes, which took at most 3 seconds in a
+  trial of 3,400 seeds.
+- That a seed makes the same game from one version to the next. The floor plans, menus and routes of
+  71 seeds, of all three sizes, are pinned in src/shared_seeds.tests. The compiler checks that they
+  can't depend on the clock, on chance or on any input but the seed.
+- That hints, the "perfect service" and the rival's way to each customer are the shortest with no
+  spill, against a plain search. The dead-end warning is only tested too.
+- Reading what you type, spelling the rival's route, the rest of the map and the words, including
+  the printed score and verdict, and printing it all. src/commands.tests tries every key along a
+  rival's route and reads the screen, and test/play.sh plays each size of palace to the end.
