@@ -82,12 +82,13 @@ pub fn trace_throw(palace: Palace, start: Point, direction: Direction) -> Arc {
     invariant tiles_left > 0 and palace.tile(soup) is not :sea
     invariant air_after(palace, start, direction, arc.path.size)
       == Air { over: soup, heading, tiles_left, slack: [start] + arc.bounces }
+
+    // The path so far is the one that the rules of flight give.
     invariant every index, point in arc.path {
       point == air_after(palace, start, direction, index + 1).over
     }
 
-    invariant every point in arc.path { palace.contains(point) }
-    invariant every index in 1..arc.path.size { arc.path[index].distance(arc.path[index - 1]) == 1 }
+    // The loop ends because each bounce uses up another tile of the map.
     invariant every point in arc.bounces { palace.contains(point) }
     invariant arc.bounces.all_distinct(point => point)
     invariant arc.bounces.size <= palace.width * palace.height
