@@ -124,6 +124,14 @@ test "a catch that leaves a customer behind for good comes with a warning" {
   expect type_in(edit game, "dsDDw").words.contains("There's no way to finish from here")
 }
 
+// The soup bounces back to the trampoline that threw it, and the tile to the east of that is fenced
+// in by trampolines.
+test "a step off a trampoline into a dead end comes with a warning" {
+  var game = Game.new(races.generate(Seed { course: :snack, name: "754" }))
+  expect not type_in(edit game, "sswwwsss").words.contains("There's no way to finish from here")
+  expect type_in(edit game, "d").words.contains("There's no way to finish from here")
+}
+
 test "new SEED gives a friend's game, whatever was played before" {
   var game = small_game()
   _ = type_in(edit game, "ad")
