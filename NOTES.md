@@ -32,8 +32,9 @@
 - A refused move is free. A refusal, a spill or the last customer drops the rest of the line. A line
   with a character that isn't a move makes no move at all.
 - `undo` takes back a whole line. Hints and undoing don't affect the score.
-- Throws are one-way, so a catch can leave no way to finish without a spill. The game says so after
-  a line that has a catch and ends with a full bowl.
+- A catch, or a step off a trampoline with soup, can leave no way to finish without a spill. The game
+  says so after that line if it ends with a full bowl, and otherwise after the next one that has a
+  catch and does.
 - The rival takes the shortest way to each customer in the ticket's order, and isn't on the map. The
   best route is at least 4 moves shorter, and the rival's is 1/8 to 1/2 longer than it.
 - Every palace has a gargoyle and a hatch, its best route has a combination, and no customer can be

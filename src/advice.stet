@@ -1,5 +1,5 @@
 // Hints, and the rival's route.
-import ./courier { Event }
+import ./courier { Courier, Event }
 import ./games { Game }
 import ./races
 import ./routes
@@ -18,21 +18,24 @@ pub fn hint(game: Game) -> Text {
   "The cook whispers: {routes.spell(route[..=last])} (you can still finish in {game.moves() + route.size})"
 }
 
-// Throws are one-way, so a catch can leave the player where there's no way on. Walking, serving and
-// waiting with a full bowl never do.
-pub fn dead_end_warning(game: Game, events: [Event]) -> Text? {
-  if game.courier().soup is not :in_bowl or not events.any(event => event is :caught(_)) {
-    return none
-  }
+// Judges the line that began at `start` and had these events. Only a one-way move can leave the
+// player where there's no way on, so only then is it worth a search. A throw and its catch are
+// one-way, and so is a step off a trampoline, since stepping back on would throw the soup.
+pub fn dead_end_warning(game: Game, start: Courier, events: [Event]) -> Text? {
+  end = game.courier()
+  has_left_trampoline =
+    game.race.palace.tile(start.position) is :trampoline(_) and end.position != start.position
+  is_one_way = has_left_trampoline or events.any(event => event is :caught(_))
+  if end.soup is not :in_bowl or not is_one_way { return none }
 
-  if solver.best_route(game.race.palace, game.courier()) is none { no_way_on } else { none }
+  if solver.best_route(game.race.palace, end) is none { no_way_on } else { none }
 }
 
 // Breaks the route after each catch, so that it can be read and wrapped. It can still be typed in.
 pub fn rival_route(game: Game) -> List<Text> {
   route = game.race.rival_route
   var letters = ""
-  for index, event in races.replay(game.race.palace, courier.Courier.new(game.race.palace), route) {
+  for index, event in races.replay(game.race.palace, Courier.new(game.race.palace), route) {
     letters.add(routes.spell([route[index]]))
     if event is :caught(_) { letters.add(" ") }
   }

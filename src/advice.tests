@@ -19,12 +19,13 @@ test "a hint doesn't pretend that a lost cause can be saved" {
 
 test "the player is warned after a catch that leaves a customer behind for good" {
   var game = small_game()
+  start = game.courier()
   report = game.play(route("dsDDw"))
-  expect dead_end_warning(game, report.events) == no_way_on
+  expect dead_end_warning(game, start, report.events) == no_way_on
 
   game.restart()
   better = game.play(route("adsDDw"))
-  expect dead_end_warning(game, better.events) is none
+  expect dead_end_warning(game, start, better.events) is none
 }
 
 expect rival_route(small_game()) == ["The rival's 9 moves, from the kitchen:", "a..dsDDw d"]

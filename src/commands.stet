@@ -61,9 +61,10 @@ pub fn answer(edit game: Game, command: Command, fresh_number: Size) -> List<Lin
 
   match command {
     :moves(route) => {
+      start = game.courier()
       report = game.play(route)
       var news = narrator.story(game, report)
-      if advice.dead_end_warning(game, report.events) is some(warning) { news.push(warning) }
+      if advice.dead_end_warning(game, start, report.events) is some(warning) { news.push(warning) }
       screen.board(game, news)
     }
     :hint => screen.say([advice.hint(game)])
