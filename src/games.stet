@@ -44,7 +44,12 @@ pub fn Game.courier(self) -> Courier {
   @turns.last()?.courier else Courier.new(@race.palace)
 }
 
-pub fn Game.moves(self) -> Size { @route.size }
+// The player's score.
+pub fn Game.moves(self) -> Size {
+  claim result == @route.size
+
+  @route.size
+}
 
 pub fn Game.splats(self) -> List<Point> {
   @turns.filter_map(turn => if turn.event is :spilled(point) { point } else { none })
