@@ -3,7 +3,19 @@
 ## Open questions about the spec
 - It doesn't say whether the rival can be beaten. Here there's always a shorter route with no spill.
 - It doesn't say what a spill costs. Here it costs the trip back to the kitchen, and nothing else,
-  so a player who spills can still win.
+  so a player who spills can still win. A spill on purpose can even beat the "perfect service", which
+  hints never suggest: in snack-0, `awdsdDDwdwwaaSA` and `AwwaWWdwdDdsDwa` take 30 moves against 33.
+  Should a spill cost more?
+- It says that a second trampoline keeps the soup flying, but not what ends a loop. Here each bounces
+  a throw just once, so soup can land on one, as after `sa` in snack-1157. The marker is right, but
+  `help` doesn't give the rule. Should it, or should only a true loop be stopped? That would change
+  some shared seeds.
+- It doesn't say whether a player can be trapped. Here a catch can leave them with a full bowl and no
+  trampoline to spill it on, as `ddWDDS` does in snack-649, and only `undo` or `restart` gets them
+  out. Should there be a way to tip the bowl out?
+- It says nothing of previews. Here two throws can share a `?` that has the count of just one: after
+  `sdwwAWwWDsdddddds` in snack-2208 it reads `?4`, and the throw to the west takes 14. Should such a
+  tile show no count?
 
 ## Rules that must always hold
 1. Soup lands exactly where and when the preview and the marker promised, whatever I do meanwhile.

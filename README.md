@@ -34,12 +34,14 @@ These hold on any floor plan, for every call that returns. They don't rule out a
 
 **The marker** (src/arcs.stet, src/courier.stet, src/picture.stet)
 - A throw is marked where and when its arc comes down, through any combination and tilt. The arc
-  goes a tile at a time, stays on the map and ends.
+  goes a tile at a time, stays on the map and ends. Soup that comes back to a trampoline that the
+  throw has already used lands there.
 - Whatever you do, the marker stays put and counts down by one a move, and the soup lands on it when
   the count runs out. You catch it exactly when you're there, on open floor.
 - Each command that changes the game answers with a map that has the marker and its count on that
   tile. Each `?` has the tile and count that a throw one step away would get. Every such throw has a
-  `?` on its landing tile, unless you're standing there. No other tile shows a count.
+  `?` on its landing tile, unless you're standing there. If two share a tile, it has the count of
+  just one. No other tile shows a count.
 - The sentence about soup in the air is made with the marker's count. Its directions, and the
   sentences that preview a throw, are only tested.
 
@@ -61,13 +63,15 @@ The builder and the solver aren't proved. So that last rule holds because the re
 routes before each palace is shown, and the program stops if either is rejected.
 
 ## What's only tested
-- That a seed finds a palace. The builder tries until one passes, which took at most 3 seconds in a
-  trial of 3,400 seeds.
+- That a seed finds a palace. The builder tries until one passes, which took at most 4 seconds in a
+  trial of 6,200 seeds.
 - That a seed makes the same game from one version to the next. The floor plans, menus and routes of
   71 seeds, of all three sizes, are pinned in src/shared_seeds.tests. The compiler checks that they
   can't depend on the clock, on chance or on any input but the seed.
 - That hints, the "perfect service" and the rival's way to each customer are the shortest with no
-  spill, against a plain search. The dead-end warning is only tested too.
+  spill, against a plain search.
+- That a line which leaves you holding soup in a new dead end says so, and that the warning is never
+  false. src/dead_ends.tests tries each move from every state of many small palaces.
 - Reading what you type, spelling the rival's route, the rest of the map and the words, including
   the printed score and verdict, and printing it all. src/commands.tests tries every key along a
   rival's route and reads the screen, and test/play.sh plays each size of palace to the end.
