@@ -2,7 +2,7 @@
 import extra/tui
 import ./palace { Direction, Point }
 import ./samples { small_game }
-import ./seeds { Course, Seed }
+import ./seeds { Course, Name, Seed }
 
 // `words` is all that's below the map, on one line.
 data Seen { map: List<Text>, words: Text }
@@ -12,6 +12,8 @@ fn type_in(edit game: Game, text: Str) -> Seen {
   height = lines.find_last_where(line => line.contains("~~~")).map(index => index + 1) else 0
   Seen { map: copy lines[..height], words: lines[height..].join(" ") }
 }
+
+fn snack(name: Name) -> Game { Game.new(races.generate(Seed { course: :snack, name })) }
 
 // Returns the first tile that has this text, and the count that follows it, if any.
 fn Seen.find(self, symbol: Str) -> (Point, Int?)? {
@@ -119,6 +121,24 @@ test "a session leaves the same game as just the lines that weren't taken back" 
   }
 }
 
+test "a tile where throws of 3 and 13 moves would land shows neither count" {
+  var game = snack("2257")
+  before = type_in(edit game, "dsawwwaaasaawsdDWWWddsds")
+  expect before.map[3] == `~~~ .  .  ?? . ###(3)\@/(4) . [=] . <6) .  .  . ~~~`
+  expect before.sentence("Step west to throw: ")
+    == "it would land in 3 moves, 3 west of the trampoline"
+  expect before.sentence("Step east to throw: ")
+    == "it would land in 13 moves, 5 west of the trampoline"
+  expect type_in(edit game, "a").map[3] == "~~~ .  .  X3 + #+#_@_ . (4) . [=] . <6) .  .  . ~~~"
+}
+
+test "a tile where throws of 14 and 4 moves would land shows neither count" {
+  var game = snack("2208")
+  expect type_in(edit game, "sdwwAWwWDsdddddds").map[3]
+    == `~~~ .  .  . (6> . ### . (4)\@/(4)### .  .  ?? .  . ~~~`
+  expect type_in(edit game, "a").map[3] == "~~~ .  .  . (6> + #+# + _@_ + (4)#+# +  + X14 .  . ~~~"
+}
+
 test "a catch that leaves a customer behind for good comes with a warning" {
   var game = small_game()
   expect type_in(edit game, "dsDDw").words.contains("There's no way to finish from here")
@@ -127,7 +147,7 @@ test "a catch that leaves a customer behind for good comes with a warning" {
 // The soup bounces back to the trampoline that threw it, and the tile to the east of that is fenced
 // in by trampolines.
 test "a step off a trampoline into a dead end comes with a warning" {
-  var game = Game.new(races.generate(Seed { course: :snack, name: "754" }))
+  var game = snack("754")
   expect not type_in(edit game, "sswwwsss").words.contains("There's no way to finish from here")
   expect type_in(edit game, "d").words.contains("There's no way to finish from here")
 }
