@@ -62,14 +62,25 @@ pub spec fn shows_marker(rows: [List<Run>], state: Courier) -> Bool {
   reads(rows, flight.landing, label(symbol, flight.moves_left))
 }
 
-// Whether this tile shows the count of a throw that would land on it.
-spec fn shows_preview(rows: [List<Run>], point: Point, throws: [Flight]) -> Bool {
-  any flight in throws {
-    flight.landing == point and reads(rows, point, label('?', flight.moves_left))
+// Whether the throw's tile shows its count, or " ??" if another would land there with a different
+// one.
+spec fn shows_preview(rows: [List<Run>], flight: Flight, throws: [Flight]) -> Bool {
+  is_agreed = every other in throws {
+    if other.landing == flight.landing { other.moves_left == flight.moves_left }
   }
+
+  reads(rows, flight.landing, if is_agreed { label('?', flight.moves_left) } else { " ??" })
 }
 
-// Whether every count on the map is a preview of one of these throws, or is on the `marked` tile.
+// Whether a throw would land on this tile, and the text gives the count of every one that would.
+spec fn is_true_count(text: [u8], x: Int, y: Int, throws: [Flight]) -> Bool {
+  (any flight in throws { flight.landing.x == x and flight.landing.y == y })
+    and every flight in throws {
+      if flight.landing.x == x and flight.landing.y == y { text == label('?', flight.moves_left) }
+    }
+}
+
+// Whether every count on the map is true of these throws, or is on the `marked` tile.
 spec fn has_no_false_count(
   rows: [List<Run>],
   names: [Text],
@@ -79,18 +90,15 @@ spec fn has_no_false_count(
   every y, row in rows {
     every x, run in row {
       if has_count(run.text) and not names.has(run.text) {
-        (marked is some(point) and point.x == x and point.y == y) or any flight in throws {
-          flight.landing.x == x
-            and flight.landing.y == y
-            and run.text == label('?', flight.moves_left)
-        }
+        (marked is some(point) and point.x == x and point.y == y)
+          or is_true_count(run.text, x, y, throws)
       }
     }
   }
 }
 
 // Whether the map shows the marker, previews each of these throws, and has no other count on it.
-// The courier is drawn over a preview, and two previews on one tile show as either.
+// The courier is drawn over a preview.
 pub spec fn keeps_count(
   rows: [List<Run>],
   state: Courier,
@@ -101,7 +109,7 @@ pub spec fn keeps_count(
   shows_marker(rows, state)
     and has_no_false_count(rows, names, throws, marked)
     and every flight in throws {
-      flight.landing == state.position or shows_preview(rows, flight.landing, throws)
+      flight.landing == state.position or shows_preview(rows, flight, throws)
     }
 }
 
@@ -122,7 +130,7 @@ pub fn draw(scene: Scene) -> List<List<Run>> {
 
   for drawn, flight in possible_throws(scene.palace, scene.courier) {
     invariant has_no_false_count(rows, scene.names, throws, none)
-    invariant every earlier in throws[..drawn] { shows_preview(rows, earlier.landing, throws) }
+    invariant every earlier in throws[..drawn] { shows_preview(rows, earlier, throws) }
 
     rows[flight.landing.y][flight.landing.x] = cell(countdown("?", flight), :ink, :white)
   }
