@@ -13,9 +13,6 @@
 - It doesn't say whether a player can be trapped. Here a catch can leave them with a full bowl and no
   trampoline to spill it on, as `ddWDDS` does in snack-649, and only `undo` or `restart` gets them
   out. Should there be a way to tip the bowl out?
-- It says nothing of previews. Here two throws can share a `?` that has the count of just one: after
-  `sdwwAWwWDsdddddds` in snack-2208 it reads `?4`, and the throw to the west takes 14. Should such a
-  tile show no count?
 
 ## Rules that must always hold
 1. Soup lands exactly where and when the preview and the marker promised, whatever I do meanwhile.
@@ -27,6 +24,7 @@
 6. A customer is only served from a full bowl, and I've only finished when all of them are.
 7. My friend gets the same palace, menu and rival from the same seed.
 8. My score counts each move that I made and didn't take back, once.
+9. Every count on the map is true of every throw that would land on that tile.
 
 ## Other rules that a player would notice
 - Soup flies one tile a move, starting with the move after the throw. The courier moves first, and
@@ -34,8 +32,9 @@
 - A trampoline is slack for the rest of a throw once it has been used, so soup that comes back to
   it lands there. Standing on a trampoline doesn't stop a bounce, and catching soup on one doesn't
   throw it again.
-- If two throws from where the courier stands would land on one tile, its `?` has the count of just
-  one. The courier hides a `?` on their own tile. The lines below the map give every throw.
+- Where throws from the courier's tile would land together, the preview has their count if they agree
+  on it, and reads `??` if they don't. The courier hides a preview on their own tile. The lines below
+  the map give every throw.
 - Soup that would leave the map falls in the sea at its rim.
 - A sprint goes straight. It stops after one tile if that's a hatch, or if the next is blocked.
 - Serving takes a move, and leaves the courier where they stand. One bowl feeds everyone, in any

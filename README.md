@@ -39,9 +39,9 @@ These hold on any floor plan, for every call that returns. They don't rule out a
 - Whatever you do, the marker stays put and counts down by one a move, and the soup lands on it when
   the count runs out. You catch it exactly when you're there, on open floor.
 - Each command that changes the game answers with a map that has the marker and its count on that
-  tile. Each `?` has the tile and count that a throw one step away would get. Every such throw has a
-  `?` on its landing tile, unless you're standing there. If two share a tile, it has the count of
-  just one. No other tile shows a count.
+  tile. Every throw that's one step away has a preview on its landing tile, unless you're standing
+  there. That has the count of all the throws that would land there, or reads `??` if their counts
+  differ. No other tile shows a count.
 - The sentence about soup in the air is made with the marker's count. Its directions, and the
   sentences that preview a throw, are only tested.
 

@@ -115,8 +115,12 @@ pub spec fn keeps_count(
 
 pub fn draw(scene: Scene) -> List<List<Run>> {
   claim result.size == scene.palace.height
-  spec throws = possible_throws(scene.palace, scene.courier)
-  claim keeps_count(result, scene.courier, scene.names, throws)
+  claim keeps_count(
+    result,
+    scene.courier,
+    scene.names,
+    possible_throws(scene.palace, scene.courier),
+  )
 
   var rows = List.filled_by(
     scene.palace.height,
@@ -128,11 +132,12 @@ pub fn draw(scene: Scene) -> List<List<Run>> {
     draw_splat(edit rows[point.y][point.x], scene.palace.tile(point))
   }
 
-  for drawn, flight in possible_throws(scene.palace, scene.courier) {
+  throws = possible_throws(scene.palace, scene.courier)
+  for drawn, flight in throws {
     invariant has_no_false_count(rows, scene.names, throws, none)
     invariant every earlier in throws[..drawn] { shows_preview(rows, earlier, throws) }
 
-    rows[flight.landing.y][flight.landing.x] = cell(countdown("?", flight), :ink, :white)
+    rows[flight.landing.y][flight.landing.x] = draw_preview(flight, throws)
   }
 
   if scene.courier.soup is :flying(flight) { draw_flight(edit rows, scene.palace, flight) }
@@ -193,6 +198,13 @@ fn trampoline_text(trampoline: Trampoline) -> Text {
 fn draw_splat(edit run: Run, tile: Tile) {
   if tile is :floor | :wall | :sea { run.text = "*%*" }
   run.style.color = :numbered(Paint.soup.code)
+}
+
+// A tile has room for one count, so it shows none if the throws that would land on it disagree.
+fn draw_preview(flight: Flight, throws: [Flight]) -> Run {
+  is_disputed =
+    throws.any(other => other.landing == flight.landing and other.moves_left != flight.moves_left)
+  cell(if is_disputed { " ??" } else { countdown("?", flight) }, :ink, :white)
 }
 
 // Draws the soup, the path that it has yet to fly, and its marker.

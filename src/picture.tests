@@ -98,3 +98,14 @@ test "two throws that would land on one tile share it, and the courier hides one
   drawn.put(at(4, 1), :trampoline(Trampoline { reach: 3, tilt: :west }))
   expect map_after(drawn, "")[0] == `\@/(2) . <3)`
 }
+
+test "throws that disagree about a tile's count leave ?? there, in a preview's colors" {
+  var drawn = sketch([".1K2.."])
+  preview = draw(Scene { palace: drawn, courier: Courier.new(drawn), names: [] })[1][6]
+  expect preview.text == " ?2"
+
+  // The throw to the west bounces off a second trampoline, and comes back to the same tile.
+  drawn.put(at(1, 1), :trampoline(Trampoline { reach: 5, tilt: :east }))
+  expect draw(Scene { palace: drawn, courier: Courier.new(drawn), names: [] })[1][6]
+    == Run { ..preview, text: " ??" }
+}
