@@ -152,6 +152,32 @@ test "a step off a trampoline into a dead end comes with a warning" {
   expect type_in(edit game, "d").words.contains("There's no way to finish from here")
 }
 
+const warning = "There's no way to finish from here without a spill. Try undo or restart."
+
+test "a catch in a dead end comes with a warning, even if the line throws again" {
+  var game = snack("1755")
+  story = "Boing! The soup sails east. Plop. Not a drop lost. Boing! The soup sails east."
+  expect type_in(edit game, "daDDd").words.starts_with("{story} {warning} Moves 5 ")
+
+  // A line that ends in a spill has no warning.
+  _ = type_in(edit game, "undo")
+  expect type_in(edit game, "daDDd....").words
+    .starts_with("{story} SPLOSH. The sea is now very slightly Split-Second Pea. Moves 9 ")
+}
+
+test "a step off a trampoline into a dead end comes with a warning, even if the line throws again" {
+  var game = snack("754")
+  _ = type_in(edit game, "sswwwsss")
+  expect type_in(edit game, "dw").words
+    .starts_with("Boing! The soup sails north. {warning} Moves 10 ")
+}
+
+test "a bad throw, made where there was still a way on, has no warning" {
+  var game = snack("754")
+  words = type_in(edit game, "sswwwsssa").words
+  expect words.contains("It can't be caught there!") and not words.contains(warning)
+}
+
 test "new SEED gives a friend's game, whatever was played before" {
   var game = small_game()
   _ = type_in(edit game, "ad")
