@@ -6,6 +6,7 @@ import ./games { Game }
 import ./palace { Direction, Palace, Reach, Tile, Trampoline }
 import ./races { Race }
 import ./routes
+import ./samples { route }
 import ./seeds { Seed }
 import ./sketch { at, sketch }
 import ./solver
@@ -28,22 +29,43 @@ const tile_kinds: List<Tile> = [
 
 type Kind = Int where 0 <= it < tile_kinds.size
 type ShortLine = List<Move> where it.size <= 3
+type LongLine = List<Move> where it.size <= 12
 
-fn is_stranded(game: Game) -> Bool {
-  game.courier().soup is :in_bowl and solver.best_route(game.race.palace, game.courier()) is none
+fn is_lost(game: Game) -> Bool { solver.best_route(game.race.palace, game.courier()) is none }
+
+fn is_stranded(game: Game) -> Bool { game.courier().soup is :in_bowl and is_lost(game) }
+
+// Types the line, and returns how many warnings it gets.
+fn type_in(edit game: Game, line: [Move]) -> Size {
+  commands.answer(edit game, :moves(copy line), 0)
+    .count(printed => tui.format_runs(printed, :plain).starts_with("There's no way to finish"))
 }
 
-// Types the line, and returns the game that it leaves.
-fn check_line(before: Game, line: [Move]) -> Game {
-  var game = before
-  is_warned = commands.answer(edit game, :moves(copy line), 0)
-    .any(printed => tui.format_runs(printed, :plain).starts_with("There's no way to finish"))
-  if is_warned { expect is_stranded(game) }
-  if is_stranded(game) and not is_stranded(before) { expect is_warned }
-  game
+// Types the move on a line by itself, and returns whether it gets a warning.
+fn check_move(edit game: Game, move: Move) -> Bool {
+  before = game
+  warnings = type_in(edit game, [move])
+  if warnings > 0 { expect warnings == 1 and is_stranded(game) }
+  if is_stranded(game) and not is_stranded(before) { expect warnings == 1 }
+  warnings > 0
+}
+
+// A line that doesn't spill warns, once, exactly when its moves would if they were typed one to a
+// line.
+fn check_line(before: Game, line: [Move]) {
+  var game = before, slow_game = before, is_owed = false
+  warnings = type_in(edit game, line)
+  for move in game.route[before.moves()..] {
+    if check_move(edit slow_game, move) { is_owed = true }
+  }
+
+  has_spilled = game.splats() != before.splats()
+  expect warnings == if is_owed and not has_spilled { 1 } else { 0 }
+  if warnings > 0 { expect is_lost(game) }
 }
 
 // Tries each move from each state that a player can reach, alone and with `more` on the same line.
+// A move that gets a warning is also tried with every other move after it.
 fn check_palace(plan: Palace, more: [Move]) {
   best = solver.best_route(plan, Courier.new(plan)) else panic("the customer is by the kitchen")
   race = Race.refereed(Seed { course: :snack, name: "1" }, plan, [Move.wait] + best, best)
@@ -51,8 +73,12 @@ fn check_palace(plan: Palace, more: [Move]) {
   var pending: List<Game> = [Game.new(race)], seen = Set.of([Courier.new(plan)])
   while pending.pop() is some(game) {
     for move in routes.all_moves {
-      _ = check_line(game, [move] + more)
-      next = check_line(game, [move])
+      check_line(game, [move] + more)
+      var next = game
+      if check_move(edit next, move) {
+        for second in routes.all_moves { check_line(game, [move, second]) }
+      }
+
       if seen.add(next.courier()) { pending.push(next) }
     }
   }
@@ -71,4 +97,9 @@ test "in any small room, a line that strands the player says so, and no warning 
   var plan = sketch(["aK....", "##...."])
   for index, kind in kinds { plan.put(at(3 + index % 4, 1 + index / 4), tile_kinds[kind]) }
   check_palace(plan, more)
+}
+
+test "a line that goes on past a real palace's dead end warns as its moves would" (more: LongLine) {
+  (name, letters) = each(("1755", "daDD"), ("754", "sswwwsssd"))
+  check_line(Game.new(races.generate(Seed { course: :snack, name })), route(letters) + more)
 }
