@@ -25,6 +25,8 @@
 7. My friend gets the same palace, menu and rival from the same seed.
 8. My score counts each move that I made and didn't take back, once.
 9. Every count on the map is true of every throw that would land on that tile.
+10. I'm warned of a dead end however I split my moves into lines, unless that line spills, and the
+    warning is never false.
 
 ## Other rules that a player would notice
 - Soup flies one tile a move, starting with the move after the throw. The courier moves first, and
@@ -44,8 +46,8 @@
   with a character that isn't a move makes no move at all.
 - `undo` takes back a whole line. Hints and undoing don't affect the score.
 - A catch, or a step off a trampoline with soup, can leave no way to finish without a spill. The game
-  says so after that line if it ends with a full bowl, and otherwise after the next one that has a
-  catch and does.
+  says so once, after the news of that line, even if the soup is in the air again. A line that ends
+  in a spill gets no warning. Nor does a bad throw or a bad chase, begun where there was a way on.
 - The rival takes the shortest way to each customer in the ticket's order, and isn't on the map. The
   best route is at least 4 moves shorter, and the rival's is 1/8 to 1/2 longer than it.
 - Every palace has a gargoyle and a hatch, its best route has a combination, and no customer can be

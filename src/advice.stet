@@ -1,6 +1,7 @@
 // Hints, and the rival's route.
-import ./courier { Courier, Event }
+import ./courier { Courier, Turn }
 import ./games { Game }
+import ./palace { Palace }
 import ./races
 import ./routes
 import ./solver
@@ -18,17 +19,27 @@ pub fn hint(game: Game) -> Text {
   "The cook whispers: {routes.spell(route[..=last])} (you can still finish in {game.moves() + route.size})"
 }
 
-// Judges the line that began at `start` and had these events. Only a one-way move can leave the
-// player where there's no way on, so only then is it worth a search. A throw and its catch are
-// one-way, and so is a step off a trampoline, since stepping back on would throw the soup.
-pub fn dead_end_warning(game: Game, start: Courier, events: [Event]) -> Text? {
-  end = game.courier()
-  has_left_trampoline =
-    game.race.palace.tile(start.position) is :trampoline(_) and end.position != start.position
-  is_one_way = has_left_trampoline or events.any(event => event is :caught(_))
-  if end.soup is not :in_bowl or not is_one_way { return none }
+// Judges the line that began at `start` and took these turns. Short of a spill, no move leads out
+// of a dead end, so one search after the line's last one-way move answers for all of them.
+pub fn dead_end_warning(plan: Palace, start: Courier, turns: [Turn]) -> Text? {
+  if turns.last()?.event is some(:spilled(_)) { return none }
 
-  if solver.best_route(game.race.palace, end) is none { no_way_on } else { none }
+  for index, turn in reverse turns {
+    before = if index == 0 { start } else { turns[index - 1].courier }
+    if turn.courier.soup is :in_bowl and is_one_way(plan, before, turn) {
+      return if solver.best_route(plan, turn.courier) is none { no_way_on } else { none }
+    }
+  }
+
+  none
+}
+
+// Only a one-way move can leave the player holding soup where there's no way on. A catch is
+// one-way, and so is a step off a trampoline, since stepping back on would throw the soup.
+fn is_one_way(plan: Palace, before: Courier, turn: Turn) -> Bool {
+  has_left_trampoline =
+    plan.tile(before.position) is :trampoline(_) and turn.courier.position != before.position
+  has_left_trampoline or turn.event is :caught(_)
 }
 
 // Breaks the route after each catch, so that it can be read and wrapped. It can still be typed in.

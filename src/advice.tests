@@ -20,12 +20,12 @@ test "a hint doesn't pretend that a lost cause can be saved" {
 test "the player is warned after a catch that leaves a customer behind for good" {
   var game = small_game()
   start = game.courier()
-  report = game.play(route("dsDDw"))
-  expect dead_end_warning(game, start, report.events) == no_way_on
+  _ = game.play(route("dsDDw"))
+  expect dead_end_warning(game.race.palace, start, game.turns) == no_way_on
 
   game.restart()
-  better = game.play(route("adsDDw"))
-  expect dead_end_warning(game, start, better.events) is none
+  _ = game.play(route("adsDDw"))
+  expect dead_end_warning(game.race.palace, start, game.turns) is none
 }
 
 expect rival_route(small_game()) == ["The rival's 9 moves, from the kitchen:", "a..dsDDw d"]

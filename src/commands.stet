@@ -64,7 +64,11 @@ pub fn answer(edit game: Game, command: Command, fresh_number: Size) -> List<Lin
       start = game.courier()
       report = game.play(route)
       var news = narrator.story(game, report)
-      if advice.dead_end_warning(game, start, report.events) is some(warning) { news.push(warning) }
+      turns = game.turns.last_items(report.events.size)
+      if advice.dead_end_warning(game.race.palace, start, turns) is some(warning) {
+        news.push(warning)
+      }
+
       screen.board(game, news)
     }
     :hint => screen.say([advice.hint(game)])

@@ -9,7 +9,7 @@ pub type Game {
   pub readonly race: Race,
   pub readonly menu: Menu,
   pub readonly route: List<Move> = [],  // the moves made, and not taken back
-  turns: List<Turn> = [],
+  pub readonly turns: List<Turn> = [],
   line_starts: List<Size> = [],  // how many turns came before each line that made a move
 }
   // There's one turn for each move, and it's what the rules make of the moves so far.
