@@ -178,6 +178,16 @@ test "a bad throw, made where there was still a way on, has no warning" {
   expect words.contains("It can't be caught there!") and not words.contains(warning)
 }
 
+test "in color, the kitchen looks the same after soup has landed on it" {
+  var game = snack("22")
+  kitchen = game.race.palace.kitchen
+  clean = answer(edit game, parse("a"), 0)[kitchen.y][kitchen.x]
+  _ = type_in(edit game, "awaasd")
+  splattered = answer(edit game, parse("..."), 0)[kitchen.y][kitchen.x]
+  expect clean.text == "POT" and game.splats() == [kitchen]
+  expect splattered == clean
+}
+
 test "new SEED gives a friend's game, whatever was played before" {
   var game = small_game()
   _ = type_in(edit game, "ad")
