@@ -45,6 +45,28 @@ test "splatter covers floors and walls, but nothing that matters" {
     == [`\@/*%**%*>G<Ivy`]
 }
 
+// The route brings previews, markers and served customers onto the map too.
+test "with soup everywhere, all but bare floor, wall and sea looks the same, in text and color" {
+  race = races.generate(Seed { course: each(Course.all), name: "1" })
+  names = List.filled(palace.max_customers, Text("Ivy"))
+  var splats = List<Point>(), state = Courier.new(race.palace)
+  for y in 0..race.palace.height {
+    for x in 0..race.palace.width { splats.push(at(x, y)) }
+  }
+
+  for move in race.best_route {
+    state = courier.step(race.palace, state, move).courier
+    clean = Scene { palace: race.palace, courier: state, names }
+    splattered = draw(Scene { ..clean, splats })
+    for y, row in draw(clean) {
+      for x, run in row {
+        splat = Run { text: "*%*", style: Style { ..run.style, color: :numbered(Paint.soup.code) } }
+        expect splattered[y][x] == if run.text is " . " | "###" | "~~~" { splat } else { run }
+      }
+    }
+  }
+}
+
 // Reads the marker's place and count off the drawn map, as a player would.
 fn marker_on_map(plan: Palace, state: Courier) -> (Point, Int)? {
   names = List.filled(palace.max_customers, Text("Ivy"))
