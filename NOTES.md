@@ -38,6 +38,8 @@
   on it, and reads `??` if they don't. The courier hides a preview on their own tile. The lines below
   the map give every throw.
 - Soup that would leave the map falls in the sea at its rim.
+- Splatter shows only on floor, wall and sea. The kitchen, trampolines, hatches, gargoyles and
+  customers keep their text and their colors.
 - A sprint goes straight. It stops after one tile if that's a hatch, or if the next is blocked.
 - Serving takes a move, and leaves the courier where they stand. One bowl feeds everyone, in any
   order. Customers block the way, even once they're served.

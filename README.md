@@ -73,6 +73,8 @@ routes before each palace is shown, and the program stops if either is rejected.
 - That a move which leaves you holding soup in a new dead end is warned of, however you split your
   moves into lines, unless that line spills, and that the warning is never false.
   src/dead_ends.tests tries each move from every state of many small palaces, alone and in a line.
+- That splatter leaves the kitchen, trampolines, hatches, gargoyles and customers as they were, in
+  color too.
 - Reading what you type, spelling the rival's route, the rest of the map and the words, including
   the printed score and verdict, and printing it all. src/commands.tests tries every key along a
   rival's route and reads the screen, and test/play.sh plays each size of palace to the end.

@@ -194,9 +194,11 @@ fn trampoline_text(trampoline: Trampoline) -> Text {
   }
 }
 
-// Splatter never hides anything that the player needs to see.
+// Splatter never hides or recolors anything that the player needs to see.
 fn draw_splat(edit run: Run, tile: Tile) {
-  if tile is :floor | :wall | :sea { run.text = "*%*" }
+  if tile is not :floor | :wall | :sea { return }
+
+  run.text = "*%*"
   run.style.color = :numbered(Paint.soup.code)
 }
 
