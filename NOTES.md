@@ -1,18 +1,7 @@
 # Notes
 
 ## Open questions about the spec
-- It doesn't say whether the rival can be beaten. Here there's always a shorter route with no spill.
-- It doesn't say what a spill costs. Here it costs the trip back to the kitchen, and nothing else,
-  so a player who spills can still win. A spill on purpose can even beat the "perfect service", which
-  hints never suggest: in snack-0, `awdsdDDwdwwaaSA` and `AwwaWWdwdDdsDwa` take 30 moves against 33.
-  Should a spill cost more?
-- It says that a second trampoline keeps the soup flying, but not what ends a loop. Here each bounces
-  a throw just once, so soup can land on one, as after `sa` in snack-1157. The marker is right, but
-  `help` doesn't give the rule. Should it, or should only a true loop be stopped? That would change
-  some shared seeds.
-- It doesn't say whether a player can be trapped. Here a catch can leave them with a full bowl and no
-  trampoline to spill it on, as `ddWDDS` does in snack-649, and only `undo` or `restart` gets them
-  out. Should there be a way to tip the bowl out?
+None.
 
 ## Rules that must always hold
 1. Soup lands exactly where and when the preview and the marker promised, whatever I do meanwhile.
@@ -44,12 +33,17 @@
 - Serving takes a move, and leaves the courier where they stand. One bowl feeds everyone, in any
   order. Customers block the way, even once they're served.
 - The kitchen fills the bowl on any move that ends there after the spill, including a wait.
+- A spill costs the trip back to the kitchen, and nothing else. A run with a spill can win, even in
+  fewer moves than a perfect service, but is never perfect, and its ending says so. Hints never
+  suggest a spill.
 - A refused move is free. A refusal, a spill or the last customer drops the rest of the line. A line
   with a character that isn't a move makes no move at all.
 - `undo` takes back a whole line. Hints and undoing don't affect the score.
 - A catch, or a step off a trampoline with soup, can leave no way to finish without a spill. The game
   says so once, after the news of that line, even if the soup is in the air again. A line that ends
   in a spill gets no warning. Nor does a bad throw or a bad chase, begun where there was a way on.
+- The bowl can't be tipped out. A courier who's shut in with soup and no trampoline has to `undo` or
+  `restart`.
 - The rival takes the shortest way to each customer in the ticket's order, and isn't on the map. The
   best route is at least 4 moves shorter, and the rival's is 1/8 to 1/2 longer than it.
 - Every palace has a gargoyle and a hatch, its best route has a combination, and no customer can be
