@@ -134,7 +134,9 @@ fn ending(game: Game, verdict: games.Verdict) -> List<Text> {
   [
     headline,
     "You took {moves} moves, with {spills.with_noun("spill", "spills")}. The rival took {game.race.rival_route.size}.",
-    if moves == best and spills == 0 {
+    if spills > 0 {
+      "A perfect service has no spill, and takes {best}."
+    } else if moves == best {
       "That's a perfect service."
     } else {
       "A perfect service takes {best}."
