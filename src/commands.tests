@@ -212,6 +212,34 @@ test "a slower run with no spill is told just the perfect score" {
     .contains("You took 38 moves, with 0 spills. The rival took 38. A perfect service takes 31.")
 }
 
+test "soup lands on a trampoline that its throw has already used" {
+  var game = snack("1157")
+  expect type_in(edit game, "").map[8] == "~~~ . (5> .  . ### . (5) . <5) . ### . (6) .  . ~~~"
+  expect type_in(edit game, "sa").map[8] == "~~~ . (5> +  + #+# + X16 + <5) + #+# + _@_ .  . ~~~"
+}
+
+test "help gives the map's whole key, and says how a loop ends" {
+  key = `
+      \@/  you, with soup            _@_  you, with an empty bowl
+      Ivy  a waiting customer        ^_^  a served one
+      (4)  a trampoline, which throws soup 4 tiles, at one tile a move.
+           Soup that comes down on another one bounces on, unless this
+           throw has already used that one. Then it lands there.
+      (4>  a tilted one. Bouncing soup follows its arrow, but your own
+           throw goes the way that you were walking.
+       ?4  where a throw would land    X4  where it will land, in 4 moves
+       ??  where two would land        @4  you, waiting on the X
+      ~o~  the soup in the air        *%*  where it went wrong
+        +  the soup's path            #+#  its path over a wall
+      >G<  a hungry gargoyle          [=]  a hatch. A sprint stops in it
+      POT  the kitchen. Stop here for more soup after a spill.
+      Soup can't be caught on a wall, a hatch, a gargoyle or a customer.
+    `
+  var game = small_game()
+  lines = answer(edit game, :help, 0).map(line => tui.format_runs(line, :plain))
+  expect lines.join("\n").contains("\n\n{key}\n\n")
+}
+
 test "new SEED gives a friend's game, whatever was played before" {
   var game = small_game()
   _ = type_in(edit game, "ad")

@@ -23,11 +23,14 @@ const legend = `
     \@/  you, with soup            _@_  you, with an empty bowl
     Ivy  a waiting customer        ^_^  a served one
     (4)  a trampoline, which throws soup 4 tiles, at one tile a move.
-         Soup that comes down on another one bounces on.
+         Soup that comes down on another one bounces on, unless this
+         throw has already used that one. Then it lands there.
     (4>  a tilted one. Bouncing soup follows its arrow, but your own
          throw goes the way that you were walking.
      ?4  where a throw would land    X4  where it will land, in 4 moves
+     ??  where two would land        @4  you, waiting on the X
     ~o~  the soup in the air        *%*  where it went wrong
+      +  the soup's path            #+#  its path over a wall
     >G<  a hungry gargoyle          [=]  a hatch. A sprint stops in it
     POT  the kitchen. Stop here for more soup after a spill.
     Soup can't be caught on a wall, a hatch, a gargoyle or a customer.
