@@ -11,11 +11,16 @@ None.
 5. Nobody walks through a wall. With soup I can't sprint, use a hatch or pass a gargoyle, and with
    an empty bowl I can.
 6. A customer is only served from a full bowl, and I've only finished when all of them are.
-7. My friend gets the same palace, menu and rival from the same seed.
+7. My friend gets the same palace, menu and rival from the same seed, with or without a challenge.
 8. My score counts each move that I made and didn't take back, once.
 9. Every count on the map is true of every throw that would land on that tile.
 10. I'm warned of a dead end however I split my moves into lines, unless that line spills, and the
     warning is never false.
+11. My friend's score is real: a challenge is accepted exactly when its route is legal and ends by
+    serving the last customer.
+12. Every challenge that an ending prints is accepted, with that run's palace, moves and spills.
+13. The ghost is where its route really was after my number of moves. It never changes my game, and
+    never hides a count or a landmark.
 
 ## Other rules that a player would notice
 - Soup flies one tile a move, starting with the move after the throw. The courier moves first, and
@@ -44,10 +49,24 @@ None.
   in a spill gets no warning. Nor does a bad throw or a bad chase, begun where there was a way on.
 - The bowl can't be tipped out. A courier who's shut in with soup and no trampoline has to `undo` or
   `restart`.
-- The rival takes the shortest way to each customer in the ticket's order, and isn't on the map. The
-  best route is at least 4 moves shorter, and the rival's is 1/8 to 1/2 longer than it.
+- The rival takes the shortest way to each customer in the ticket's order, and is only on the map as
+  a ghost. The best route is at least 4 moves shorter, and the rival's is 1/8 to 1/2 longer than it.
 - Every palace has a gargoyle and a hatch, its best route has a combination, and no customer can be
   reached without a throw.
 - A seed is SIZE-NAME, in letters, digits and dashes, and capitals make no difference. A name by
   itself is a lunch. A bad seed on the command line exits with 2.
+- A challenge is SEED:ROUTE, where the digits 1 to 9 stand for `w a s d W A S D .`. Every ending
+  prints one, on a line that's never wrapped. Its route may spill and go on, and only its moves count.
+- A challenge is one word, as a seed is, and any such word with a colon is one. A name by itself is a
+  full seed, and a size by itself isn't.
+- A challenge is refused as a bad seed is, for the first of these: its spelling, its first move that's
+  refused or comes after the last customer, or a customer left waiting.
+- The ghost runs my friend's route in a challenge, where it starts shown. Otherwise it runs the
+  rival's, and starts hidden. `ghost` switches that for free, even after the ending, and answers as
+  an empty line would.
+- The ghost is drawn only on plain floor, over the soup's path and splatter, and under me, my soup,
+  the marker and previews. Its bowl reads as empty while its soup is flying or spilled. It leaves the
+  map on its last move. Its line above "Moves" is there unless it's hidden or I've finished.
+- `undo` and `restart` keep the challenge, and whether the ghost is shown. A `new` that succeeds
+  starts both afresh, and one that's refused changes nothing.
 - The end of input quits, with exit code 0. Nothing is saved.
