@@ -246,3 +246,9 @@ test "new SEED gives a friend's game, whatever was played before" {
   _ = type_in(edit game, "new Snack-3")
   expect game == Game.new(races.generate(Seed { course: :snack, name: "3" }))
 }
+
+test "an ending's challenge leaves out moves that were refused, dropped or taken back" {
+  var game = small_game()
+  for line in ["..", "restart", ".aw.", "d....", "undo"] { _ = type_in(edit game, line) }
+  expect type_in(edit game, "dsDDwd..").words.contains("friend: soup snack-1:92438814 Type new")
+}

@@ -41,10 +41,12 @@ test "a seed that can't be shared is refused" with scenarios {
   })
 }
 
-test "every line fits in 80 columns" with scenarios {
+test "every line but the challenge fits in 80 columns" with scenarios {
   with_tool(() => {
-    input = "help\nwhat\n{routes.spell(race_for("banquet-8").best_route)}\n"
-    expect run_command("banquet-8", input: input).stdout.lines().all(line => line.size <= 80)
+    best = race_for("banquet-8").best_route
+    printed = run_command("banquet-8", input: "help\nwhat\n{routes.spell(best)}\n").stdout
+    expect printed.lines().filter(line => line.size > 80)
+      == ["Challenge a friend: soup banquet-8:{routes.to_digits(best)}"]
   })
 }
 

@@ -1,5 +1,6 @@
 // Puts what happens into words.
 import ./arcs
+import ./challenges { Challenge }
 import ./courier { Event, Flight, Refusal }
 import ./games { Game, Report }
 import ./palace { Point }
@@ -141,7 +142,16 @@ fn ending(game: Game, verdict: games.Verdict) -> List<Text> {
     } else {
       "A perfect service takes {best}."
     },
-    "Challenge a friend: soup {game.race.seed.text()}",
+  ]
+}
+
+// The lines that follow an ending. They mustn't be wrapped, so that the challenge can be copied.
+pub fn invitation(game: Game) -> List<Text> {
+  if not game.courier().is_finished() { return [] }
+
+  challenge = Challenge { seed: game.race.seed, route: game.route }
+  [
+    "Challenge a friend: soup {challenge.text()}",
     "Type new for another palace, restart to try again, or quit.",
   ]
 }

@@ -4,7 +4,7 @@ import ./sketch { at }
 fn told(letters: Str) -> List<Text> {
   var game = small_game()
   report = game.play(route(letters))
-  story(game, report) + status(game)
+  story(game, report) + status(game) + invitation(game)
 }
 
 test "a throw is previewed from the trampoline, and counted down from the courier" {
@@ -35,12 +35,12 @@ test "the status lists who's still waiting" {
   expect told("a")[1] == "Moves 1 | Rival 9 (served 1) | Waiting: {second}"
 }
 
-test "the ending gives both scores and the seed" {
+test "the ending gives both scores and a challenge" {
   expect told("adsDDwd").last_items(5) == [
     "YOU WIN! The rival hangs up their ladle.",
     "You took 7 moves, with 0 spills. The rival took 9.",
     "That's a perfect service.",
-    "Challenge a friend: soup snack-1",
+    "Challenge a friend: soup snack-1:2438814",
     "Type new for another palace, restart to try again, or quit.",
   ]
   expect told("...adsDDwd").has("The rival wins, and has already washed up.")

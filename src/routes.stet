@@ -1,18 +1,19 @@
-// Lists of moves, and the letters that they're typed with.
+// Lists of moves, the letters that they're typed with, and the digits that they're shared with.
 import ./courier { Move }
 
-data Key { letter: Char, move: Move }
+data Key { letter: Char, digit: u8, move: Move }
 
+// The solver tries moves in this order, so changing it would change the games of shared seeds.
 const keys = [
-  Key { letter: 'w', move: :walk(:north) },
-  Key { letter: 'a', move: :walk(:west) },
-  Key { letter: 's', move: :walk(:south) },
-  Key { letter: 'd', move: :walk(:east) },
-  Key { letter: '.', move: :wait },
-  Key { letter: 'W', move: :sprint(:north) },
-  Key { letter: 'A', move: :sprint(:west) },
-  Key { letter: 'S', move: :sprint(:south) },
-  Key { letter: 'D', move: :sprint(:east) },
+  Key { letter: 'w', digit: '1', move: :walk(:north) },
+  Key { letter: 'a', digit: '2', move: :walk(:west) },
+  Key { letter: 's', digit: '3', move: :walk(:south) },
+  Key { letter: 'd', digit: '4', move: :walk(:east) },
+  Key { letter: '.', digit: '9', move: :wait },
+  Key { letter: 'W', digit: '5', move: :sprint(:north) },
+  Key { letter: 'A', digit: '6', move: :sprint(:west) },
+  Key { letter: 'S', digit: '7', move: :sprint(:south) },
+  Key { letter: 'D', digit: '8', move: :sprint(:east) },
 ]
 
 pub const all_moves: List<Move> = keys.map(key => key.move)
@@ -31,16 +32,23 @@ pub fn parse(text: Str) -> List<Move>? {
 
 pub fn spell(route: [Move]) -> Text {
   var text = ""
-  for move in route {
-    key = keys.first_where(key => key.move == move) else panic("every move has a key")
-    text.push_char(key.letter)
-  }
-
+  for move in route { text.push_char(key_for(move).letter) }
   text
+}
+
+pub fn to_digits(route: [Move]) -> Text {
+  var text = ""
+  for move in route { text.push(key_for(move).digit) }
+  text
+}
+
+fn key_for(move: Move) -> Key {
+  keys.first_where(key => key.move == move) else panic("every move has a key")
 }
 
 expect parse("w D.") == [:walk(:north), :sprint(:east), :wait]
 expect parse("wax") is none
+expect parse("wasdWASD.").map(route => to_digits(route)) == "123456789"
 
 test "a route reads back as it was spelled" (route: List<Move>) {
   expect parse(spell(route)) == route

@@ -79,7 +79,12 @@ pub fn board(game: Game, news: [Text]) -> List<Line> {
     splats: game.splats(),
   }
 
-  picture.draw(scene) + say(news) + say(narrator.status(game), Style { bold: true }) + verbatim("")
+  bold = Style { bold: true }
+  picture.draw(scene)
+    + say(news)
+    + say(narrator.status(game), bold)
+    + unwrapped(narrator.invitation(game), bold)
+    + verbatim("")
 }
 
 pub fn say(paragraphs: [Text], style: Style = Style {}) -> List<Line> {
@@ -92,5 +97,7 @@ pub fn say(paragraphs: [Text], style: Style = Style {}) -> List<Line> {
 
   lines
 }
+
+fn unwrapped(lines: [Text], style: Style) -> List<Line> { lines.map(text => [Run { text, style }]) }
 
 fn verbatim(block: Str) -> List<Line> { block.split('\n').map(text => [Run { text }]) }
