@@ -36,6 +36,17 @@ pub fn spell(route: [Move]) -> Text {
   text
 }
 
+// Returns none if any character isn't a move's digit.
+pub fn from_digits(text: Str) -> List<Move>? {
+  var route = List<Move>()
+  for digit in text.bytes {
+    key = try keys.first_where(key => key.digit == digit)
+    route.push(key.move)
+  }
+
+  route
+}
+
 pub fn to_digits(route: [Move]) -> Text {
   var text = ""
   for move in route { text.push(key_for(move).digit) }
@@ -52,4 +63,5 @@ expect parse("wasdWASD.").map(route => to_digits(route)) == "123456789"
 
 test "a route reads back as it was spelled" (route: List<Move>) {
   expect parse(spell(route)) == route
+  expect from_digits(to_digits(route)) == route
 }

@@ -16,6 +16,17 @@ fn attempt(plan: Palace, state: Courier, move: Move) -> Turn? {
   courier.step(plan, state, move) catch _ { none }
 }
 
+// Whether the route is legal, and ends by serving the last customer. It may spill.
+pub spec fn is_complete(plan: Palace, route: [Move]) -> Bool {
+  last_turn(plan, route) is some(end) and end.courier.is_finished()
+}
+
+// Whether there's one turn for each move, and it's what the rules make of the moves so far.
+pub spec fn is_record(plan: Palace, route: [Move], turns: [Turn]) -> Bool {
+  turns.size == route.size
+    and every index, turn in turns { last_turn(plan, route[..index + 1]) == turn }
+}
+
 // Whether the route is legal, never spills, and leaves nobody waiting.
 pub spec fn is_clean(plan: Palace, route: [Move]) -> Bool {
   last_turn(plan, route) is some(end)

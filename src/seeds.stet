@@ -29,6 +29,11 @@ pub fn parse(text: Str, fresh_number: Size) -> Seed? {
   Seed { course, name: try Name.of(rest else "{fresh_number}") }
 }
 
+// Reads a seed that names one palace, which a COURSE by itself doesn't.
+pub fn parse_full(text: Str) -> Seed? {
+  if Course.from_name(text.lower_ascii()) is none { parse(text, fresh_number: 0) } else { none }
+}
+
 pub fn Seed.text(self) -> Text { "{@course.name}-{@name}" }
 
 pub fn Seed.rng(self) -> random.Rng { random.new(fnv.hash_64(@text())) }
