@@ -1,11 +1,13 @@
 // Reads a line from the player, and answers it.
 import ./advice
+import ./challenges
 import ./courier { Move }
 import ./games { Game }
 import ./narrator
 import ./picture
 import ./races
 import ./routes
+import ./runs
 import ./seeds
 import ./screen { Line }
 
@@ -15,7 +17,7 @@ pub type Command =
   | rival
   | undo
   | restart
-  | new(seed: Text?)
+  | new(seed_or_challenge: Text?)
   | help
   | quit
   | unknown
@@ -37,11 +39,45 @@ pub fn parse(line: Str) -> Command {
   }
 }
 
+pub type BadSeed {}
+
+pub BadSeed is Shown {
+  fn text(self) -> LogLine { seeds.spelling_rule }
+}
+
+// Starts the game that a seed or a challenge names, for the command line or for `new`.
+pub fn start_game(text: Str, fresh_number: Size) -> Game {
+  // A challenge is accepted exactly when its route finishes the palace that its seed always makes.
+  claim if text.has(':') {
+    succeeds
+      == (challenges.parse(text) is some(challenge)
+        and runs.is_complete(races.generate(challenge.seed).palace, challenge.route))
+  }
+
+  claim if succeeds and challenges.parse(text) is some(challenge) {
+    result.race == races.generate(challenge.seed) and result.friend?.route == challenge.route
+  }
+
+  claim if succeeds {
+    result.route.is_empty() and (result.friend is not none) == text.has(':')
+  }
+
+  if text.has(':') {
+    challenge = challenges.parse(text) else fail challenges.Flaw.misspelled
+    Game.against_friend(races.generate(challenge.seed), challenge.route)
+  } else {
+    seed = seeds.parse(text, fresh_number) else fail BadSeed {}
+    Game.new(races.generate(seed))
+  }
+}
+
 // `fresh_number` names the next palace, if the player asks for one and gives no name.
 pub fn answer(edit game: Game, command: Command, fresh_number: Size) -> List<Line> {
-  // Asking costs nothing, and only `new` changes the palace or the rival.
+  // Asking costs nothing, and only `new` changes the palace, the rival or the challenge.
   claim if command is :hint | :rival | :help | :quit | :unknown { game == old game }
-  claim if command is not :new(_) { game.race == old game.race }
+  claim if command is not :new(_) {
+    game.race == old game.race and game.friend == old game.friend
+  }
 
   // A line is played or taken back exactly once, and a fresh start is in the kitchen.
   claim if command is :moves(line) { game == played(old game, line) }
@@ -83,9 +119,10 @@ pub fn answer(edit game: Game, command: Command, fresh_number: Size) -> List<Lin
       screen.board(game, narrator.ticket(game))
     }
     :new(text) => {
-      seed = seeds.parse(text else game.race.seed.course.name, fresh_number)
-        else return screen.say(["Sorry, {seeds.spelling_rule}."])
-      game = Game.new(races.generate(seed))
+      game = start_game(text else game.race.seed.course.name, fresh_number) catch reason {
+        return screen.say(["Sorry, {reason}."])
+      }
+
       screen.board(game, narrator.ticket(game))
     }
     :help => screen.help()

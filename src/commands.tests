@@ -1,7 +1,7 @@
 // These tests type lines, and judge the answers by nothing but what a player can read in them.
 import extra/tui
 import ./palace { Direction, Point }
-import ./samples { small_game }
+import ./samples { small_challenge, small_game }
 import ./seeds { Course, Name, Seed }
 
 // `words` is all that's below the map, on one line.
@@ -251,4 +251,67 @@ test "an ending's challenge leaves out moves that were refused, dropped or taken
   var game = small_game()
   for line in ["..", "restart", ".aw.", "d....", "undo"] { _ = type_in(edit game, line) }
   expect type_in(edit game, "dsDDwd..").words.contains("friend: soup snack-1:92438814 Type new")
+}
+
+// The best route in snack-1.
+const challenge = "snack-1:3367781123321211545884344478851"
+
+test "a challenge has its seed's palace, menu and rival, and undo and restart keep it" {
+  var game = small_game()
+  expect type_in(edit game, "new {challenge}").words
+    .contains("You may choose your own. Your friend took 31 moves, with 0 spills.")
+  expect game.race == snack("1").race and game.menu == snack("1").menu
+
+  fresh = game
+  for line in ["w", "undo", "w", "restart"] { _ = type_in(edit game, line) }
+  expect game == fresh
+  _ = type_in(edit game, "new")
+  expect game == snack("0")
+}
+
+test "a refused challenge gives the first reason that applies, and changes nothing" {
+  misspelled = "a challenge is a full seed, a colon and digits from 1 to 9"
+  var game = small_challenge("adsDDwd")
+  _ = type_in(edit game, "a")
+  before = game
+  for (text, reason) in [
+    ("snack:33", misspelled),
+    ("a_b:33", misspelled),
+    ("snack-1:", misspelled),
+    ("snack-1:110", misspelled),
+    ("snack-1:11", "move 2 of that challenge can't be made"),
+    ("snack-1:5", "move 1 of that challenge can't be made"),
+    ("snack-1:33677811233212115458843444788519", "move 32 of that challenge can't be made"),
+    ("snack-1:336778112332121154588434447885", "that challenge leaves a customer waiting"),
+    ("a_b", "a seed is made of letters, digits and dashes"),
+  ] {
+    expect type_in(edit game, "new {text}") == Seen { map: [], words: "Sorry, {reason}." }
+    expect game == before
+  }
+}
+
+test "the ending compares just my moves with my friend's, who spilled" {
+  (waits, verdict) = each(
+    (0, "That's a perfect service. You beat your friend by 6 moves."),
+    (5, "takes 7. You beat your friend by 1 move."),
+    (6, "takes 7. You tied with your friend."),
+    (7, "takes 7. Your friend beat you by 1 move."),
+    (8, "takes 7. Your friend beat you by 2 moves."),
+  )
+  var game = small_challenge("d....a" + "adsDDwd")
+  words = type_in(edit game, ".".repeat(waits) + "adsDDwd").words
+  expect words.contains("{verdict} Challenge a friend: soup snack-1:{"9".repeat(waits)}2438814 ")
+  expect words.contains(if waits == 0 { "YOU WIN!" } else { "The rival wins" })
+}
+
+test "an ending's challenge is accepted, with that run's palace, moves and spills" {
+  var mine = snack("0"), theirs = small_game()
+  for line in ["a", "undo", "awdsdDDwdwwaaSA..."] { _ = type_in(edit mine, line) }
+  ending = type_in(edit mine, "AwwaWWdwdDdsDwa")
+  expect ending.sentence("You took ") == "30 moves, with 1 spill"
+
+  printed = ending.sentence("Challenge a friend: soup ") else panic("there's no challenge")
+  ticket = type_in(edit theirs, "new {printed.cut(' ').0}")
+  expect ticket.sentence("Your friend took ") == "30 moves, with 1 spill"
+  expect theirs.race == mine.race and theirs.friend?.turns == mine.turns
 }

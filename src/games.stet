@@ -1,4 +1,5 @@
 // One attempt at a race: the moves made so far, and the score.
+import ./challenges
 import ./courier { Courier, Event, Move, Refusal, Turn }
 import ./menu { Menu }
 import ./palace { Point }
@@ -8,6 +9,7 @@ import ./runs
 pub type Game {
   pub readonly race: Race,
   pub readonly menu: Menu,
+  pub readonly friend: Friend? = none,  // in a challenge
   pub readonly route: List<Move> = [],  // the moves made, and not taken back
   pub readonly turns: List<Turn> = [],
   line_starts: List<Size> = [],  // how many turns came before each line that made a move
@@ -23,6 +25,17 @@ pub type Game {
     every earlier in 0..later { @line_starts[earlier] < @line_starts[later] }
   }
 
+  // A friend's score is real: their route finishes this palace, by the player's own rules.
+  claim if @friend is some(friend) {
+    runs.is_complete(@race.palace, friend.route)
+      and runs.is_record(@race.palace, friend.route, friend.turns)
+  }
+
+// The run that a challenge asks the player to beat.
+pub data Friend { route: List<Move>, turns: List<Turn> }
+
+pub fn Friend.spills(self) -> Size { @turns.count(turn => turn.event is :spilled(_)) }
+
 // What came of a line of moves.
 pub data Report {
   events: List<Event>,  // one for each move that was made
@@ -33,9 +46,19 @@ pub data Report {
 pub type Verdict = won | tied | lost
 
 pub fn Game.new(take race: Race) -> Game uses nothing {
-  claim result.race == race and result.route.is_empty()
+  claim result.race == race and result.route.is_empty() and result.friend is none
 
   Game { menu: Menu.new(race.seed), race }
+}
+
+pub fn Game.against_friend(take race: Race, take route: List<Move>) -> Game uses nothing {
+  claim succeeds == runs.is_complete(race.palace, route)
+  claim if succeeds {
+    result.race == race and result.route.is_empty() and result.friend?.route == route
+  }
+
+  friend = Friend { turns: challenges.replay(race.palace, route), route }
+  Game { ..Game.new(race), friend }
 }
 
 pub fn Game.courier(self) -> Courier {

@@ -4,11 +4,8 @@ import io
 import terminal
 import extra/tui
 import ./commands
-import ./games { Game }
 import ./narrator
-import ./races
 import ./screen { Line }
-import ./seeds
 
 // Bounce soup over the walls of a sunken palace, and get your bowl underneath before it lands.
 data Options {
@@ -28,10 +25,11 @@ fn print(lines: [Line]) {
 
 fn main() -> u8 {
   options = cli.read<Options>("soup") catch e { return cli.report(e) }
-  seed = seeds.parse(options.seed, fresh_number())
-    else return cli.report(cli.invalid("soup", seeds.spelling_rule))
+  var game = commands.start_game(options.seed, fresh_number()) catch reason {
+    return cli.report(cli.invalid("soup", "{reason}"))
+  }
 
-  var game = Game.new(races.generate(seed)), input = io.stdin()
+  var input = io.stdin()
   print(screen.welcome() + screen.board(game, narrator.ticket(game)))
   loop {
     line = input.read_line() catch e { return io.report(2, "soup: {e}") }

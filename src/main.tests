@@ -1,6 +1,9 @@
 // These tests run the real main on a simulated machine.
 import server/scenarios { run_command, start_command }
+import ./games { Game }
+import ./races
 import ./routes
+import ./seeds
 
 fn with_tool(scene: fn()) { scenarios.run(main, autostart: false, scene) }
 
@@ -38,6 +41,22 @@ test "a seed that can't be shared is refused" with scenarios {
     refused = run_command("lunch_1")
     expect refused.exit_code == 2 and refused.stdout == ""
     expect refused.stderr.contains("letters, digits and dashes")
+  })
+}
+
+test "a challenge on the command line is taken up, or refused as a bad seed is" with scenarios {
+  with_tool(() => {
+    expect run_command("Snack-4:1222222131883821655821623623").stdout
+      .contains("You may choose your own.\nYour friend took 28 moves, with 1 spill.\n")
+    for (text, reason) in [
+      ("snack:33", "a challenge is a full seed, a colon and digits from 1 to 9"),
+      ("snack-1:11", "move 2 of that challenge can't be made"),
+      ("snack-1:336778112332121154588434447885", "that challenge leaves a customer waiting"),
+    ] {
+      refused = run_command(text, input: "w\n")
+      expect refused.exit_code == 2 and refused.stdout == ""
+      expect refused.stderr == "soup: {reason} (see --help)\n"
+    }
   })
 }
 

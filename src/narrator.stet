@@ -8,11 +8,17 @@ import ./picture
 
 pub fn ticket(game: Game) -> List<Text> {
   guests = game.menu.guests.map(guest => "{guest.name} {guest.title}").join(", ")
-  [
+  var lines: List<Text> = [
     "Palace {game.race.seed.text()}. Today's soup is {game.menu.soup.name}.",
     "On the ticket: {guests}.",
     "The rival serves them in that order, in {game.race.rival_route.size} moves. You may choose your own.",
   ]
+  if game.friend is some(friend) {
+    spills = friend.spills().with_noun("spill", "spills")
+    lines.push("Your friend took {friend.route.size} moves, with {spills}.")
+  }
+
+  lines
 }
 
 pub fn story(game: Game, report: Report) -> List<Text> {
@@ -132,7 +138,7 @@ fn ending(game: Game, verdict: games.Verdict) -> List<Text> {
   }
 
   spills = game.splats().size
-  [
+  var lines: List<Text> = [
     headline,
     "You took {moves} moves, with {spills.with_noun("spill", "spills")}. The rival took {game.race.rival_route.size}.",
     if spills > 0 {
@@ -143,6 +149,16 @@ fn ending(game: Game, verdict: games.Verdict) -> List<Text> {
       "A perfect service takes {best}."
     },
   ]
+  if game.friend is some(friend) { lines.push(margin(friend.route.size - moves)) }
+  lines
+}
+
+// `lead` is how many fewer moves the player took than their friend.
+fn margin(lead: Int) -> Text {
+  if lead == 0 { return "You tied with your friend." }
+
+  moves = lead.abs().with_noun("move", "moves")
+  if lead > 0 { "You beat your friend by {moves}." } else { "Your friend beat you by {moves}." }
 }
 
 // The lines that follow an ending. They mustn't be wrapped, so that the challenge can be copied.

@@ -15,3 +15,7 @@ pub fn small_game() -> Game {
   race = Race.refereed(seed, plan, route("a..dsDDwd"), route("adsDDwd"))
   Game.new(race else panic("the sample's routes are clean"))
 }
+
+pub fn small_challenge(letters: Str) -> Game {
+  Game.against_friend(small_game().race, route(letters))
+}
