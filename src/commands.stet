@@ -15,6 +15,7 @@ pub type Command =
   | moves(List<Move>)
   | hint
   | rival
+  | ghost
   | undo
   | restart
   | new(seed_or_challenge: Text?)
@@ -29,6 +30,7 @@ pub fn parse(line: Str) -> Command {
   match line.lower_ascii().words().list() {
     ["hint"] => :hint
     ["rival"] => :rival
+    ["ghost"] => :ghost
     ["undo" | "u"] => :undo
     ["restart"] => :restart
     ["new"] => :new(none)
@@ -79,6 +81,15 @@ pub fn answer(edit game: Game, command: Command, fresh_number: Size) -> List<Lin
     game.race == old game.race and game.friend == old game.friend
   }
 
+  // `ghost` costs no move, and nothing else but `new` shows or hides the ghost.
+  claim if command is :ghost {
+    game.route == old game.route and game.turns == old game.turns
+  }
+
+  claim if command is not :new(_) {
+    (game.is_ghost_shown != old game.is_ghost_shown) == (command is :ghost)
+  }
+
   // A line is played or taken back exactly once, and a fresh start is in the kitchen.
   claim if command is :moves(line) { game == played(old game, line) }
   claim if command is :undo { game == undone(old game) }
@@ -109,6 +120,10 @@ pub fn answer(edit game: Game, command: Command, fresh_number: Size) -> List<Lin
     }
     :hint => screen.say([advice.hint(game)])
     :rival => screen.say(advice.rival_route(game))
+    :ghost => {
+      game.switch_ghost()
+      screen.board(game, [])
+    }
     :undo => if game.undo() {
       screen.board(game, ["That never happened."])
     } else {

@@ -315,3 +315,35 @@ test "an ending's challenge is accepted, with that run's palace, moves and spill
   expect ticket.sentence("Your friend took ") == "30 moves, with 1 spill"
   expect theirs.race == mine.race and theirs.friend?.turns == mine.turns
 }
+
+test "ghost answers as an empty line would, and a second one switches it back" {
+  var game = each(small_game(), small_challenge(".adsDDwd"))
+  _ = type_in(edit game, each("", "ads", "d....", "dsDDw", "adsDDwd"))
+  before = game
+  switched = type_in(edit game, " Ghost ")
+  expect switched == type_in(edit game, "") and game.is_ghost_shown != before.is_ghost_shown
+  _ = type_in(edit game, "ghost")
+  expect game == before
+}
+
+test "undo takes the ghost back, and only ghost or a new game shows or hides it" {
+  var game = small_game()
+  for (line, place) in [
+    ("", "hidden"),
+    ("new {challenge}", "on your tile"),
+    ("waa", "3 south of you"),
+    ("sd", "1 west and 6 south of you"),
+    ("undo", "3 south of you"),
+    ("ghost", "hidden"),
+    ("undo", "hidden"),
+    ("restart", "hidden"),
+    ("new {challenge}", "on your tile"),
+    ("restart", "on your tile"),
+    ("new snack-1", "hidden"),
+    ("ghost", "on your tile"),
+    ("...", "2 west and 1 north of you"),
+    ("restart", "on your tile"),
+  ] {
+    expect (type_in(edit game, line).sentence("ghost is ") else "hidden").cut(',').0 == place
+  }
+}

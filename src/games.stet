@@ -10,6 +10,7 @@ pub type Game {
   pub readonly race: Race,
   pub readonly menu: Menu,
   pub readonly friend: Friend? = none,  // in a challenge
+  pub readonly is_ghost_shown: Bool = false,
   pub readonly route: List<Move> = [],  // the moves made, and not taken back
   pub readonly turns: List<Turn> = [],
   line_starts: List<Size> = [],  // how many turns came before each line that made a move
@@ -45,8 +46,11 @@ pub data Report {
 
 pub type Verdict = won | tied | lost
 
+pub type Ghost = absent | running(Courier) | finished
+
 pub fn Game.new(take race: Race) -> Game uses nothing {
   claim result.race == race and result.route.is_empty() and result.friend is none
+  claim not result.is_ghost_shown
 
   Game { menu: Menu.new(race.seed), race }
 }
@@ -57,8 +61,10 @@ pub fn Game.against_friend(take race: Race, take route: List<Move>) -> Game uses
     result.race == race and result.route.is_empty() and result.friend?.route == route
   }
 
+  claim if succeeds { result.is_ghost_shown }
+
   friend = Friend { turns: challenges.replay(race.palace, route), route }
-  Game { ..Game.new(race), friend }
+  Game { ..Game.new(race), friend, is_ghost_shown: true }
 }
 
 pub fn Game.courier(self) -> Courier {
@@ -82,6 +88,7 @@ pub fn Game.splats(self) -> List<Point> {
 // of the game.
 pub fn Game.play(edit self, line: [Move]) -> Report {
   claim @race == old @race and @menu == old @menu
+  claim @friend == old @friend and @is_ghost_shown == old @is_ghost_shown
 
   // Each move that's reported is counted once, and no other is.
   claim result.events.size + result.skipped == line.size
@@ -127,6 +134,7 @@ pub fn Game.play(edit self, line: [Move]) -> Report {
 // Takes back the last line of moves. Returns false if there's none.
 pub fn Game.undo(edit self) -> Bool {
   claim @race == old @race and @menu == old @menu
+  claim @friend == old @friend and @is_ghost_shown == old @is_ghost_shown
   claim result == (old @moves() > 0)
   claim @route == (old @route)[..(old @line_starts).last() else 0]
   claim @line_starts == (old @line_starts)[..max(old @line_starts.size - 1, 0)]
@@ -139,6 +147,7 @@ pub fn Game.undo(edit self) -> Bool {
 
 pub fn Game.restart(edit self) {
   claim @race == old @race and @menu == old @menu and @route.is_empty()
+  claim @friend == old @friend and @is_ghost_shown == old @is_ghost_shown
 
   @route.clear()
   @turns.clear()
@@ -160,6 +169,36 @@ pub fn Game.verdict(self) -> Verdict? {
 pub fn Game.rival_served(self) -> Size {
   races.replay(@race.palace, Courier.new(@race.palace), @race.rival_route.first_items(@moves()))
     .count(event => event is :served(_))
+}
+
+pub fn Game.switch_ghost(edit self) {
+  claim self == Game { ..old self, is_ghost_shown: not old @is_ghost_shown }
+
+  @is_ghost_shown = not @is_ghost_shown
+}
+
+// The friend, or else the rival, after as many moves as the player has made.
+pub fn Game.ghost(self) -> Ghost {
+  spec route = if @friend is some(friend) { friend.route } else { @race.rival_route }
+  claim (result is :absent) == (not @is_ghost_shown or @courier().is_finished())
+  claim if result is :finished { @moves() >= route.size }
+  claim if result is :running(runner) {
+    @moves() < route.size and runs.last_turn(@race.palace, route[..@moves()])?.courier == runner
+  }
+
+  if not @is_ghost_shown or @courier().is_finished() { return :absent }
+  if @friend is some(friend) { return @ghost_of(friend.turns) }
+
+  rival_turns = challenges.replay(@race.palace, @race.rival_route) catch _ {
+    panic("the referee accepted the rival's route")
+  }
+
+  @ghost_of(rival_turns)
+}
+
+fn Game.ghost_of(self, turns: [Turn]) -> Ghost {
+  if @moves() >= turns.size { return :finished }
+  :running(turns[..@moves()].last()?.courier else Courier.new(@race.palace))
 }
 
 // In any race, a player who makes the rival's moves ties, and one who makes the best moves wins.

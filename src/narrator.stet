@@ -81,10 +81,10 @@ fn explain(game: Game, refusal: Refusal) -> Text {
 pub fn status(game: Game) -> List<Text> {
   // The words give the same count as the marker.
   claim if not game.courier().is_finished() and game.courier().soup is :flying(flight) {
-    result.size == 2
+    result.size == (if game.is_ghost_shown { 3 } else { 2 })
       and (
         "Soup in the air! It lands in " + decimal_with_commas(flight.moves_left) + " move"
-      ).is_prefix_of(result[1])
+      ).is_prefix_of(result[result.size - 1])
   }
 
   if game.verdict() is some(verdict) { return ending(game, verdict) }
@@ -96,7 +96,9 @@ pub fn status(game: Game) -> List<Text> {
   }
 
   rival = "Rival {game.race.rival_route.size} (served {game.rival_served()})"
-  var lines: List<Text> = ["Moves {game.moves()} | {rival} | Waiting: {waiting.join(" ")}"]
+  var lines = List<Text>()
+  if describe_ghost(game) is some(line) { lines.push(line) }
+  lines.push("Moves {game.moves()} | {rival} | Waiting: {waiting.join(" ")}")
   match state.soup {
     :in_bowl => for flight in picture.possible_throws(game.race.palace, state) {
       lines.push(
@@ -111,9 +113,30 @@ pub fn status(game: Game) -> List<Text> {
   lines
 }
 
+fn describe_ghost(game: Game) -> Text? {
+  name = if game.friend is none { "The rival's ghost" } else { "Your friend's ghost" }
+  match game.ghost() {
+    :absent => none
+    :finished => "{name} has finished."
+    :running(runner) => {
+      way = directions(game.courier().position, runner.position, "you")
+      served = runner.is_waiting[..game.menu.guests.size].count(is_waiting => not is_waiting)
+      "{name} is {way else "on your tile"}, and has served {served}."
+    }
+  }
+}
+
 // Says when and where the soup lands, as seen from `origin`.
 fn landing(game: Game, origin: Point, flight: Flight, origin_name: Str) -> Text {
-  (dx, dy) = (flight.landing.x - origin.x, flight.landing.y - origin.y)
+  place = directions(origin, flight.landing, origin_name) else "right on {origin_name}"
+  is_catchable = courier.is_open_floor(game.race.palace.tile(flight.landing))
+  warning = if is_catchable { "" } else { " It can't be caught there!" }
+  "in {flight.moves_left.with_noun("move", "moves")}, {place}.{warning}"
+}
+
+// Returns words such as "3 east and 1 south of you", or none if the two points are the same.
+fn directions(origin: Point, target: Point, origin_name: Str) -> Text? {
+  (dx, dy) = (target.x - origin.x, target.y - origin.y)
   var offsets = List<Text>()
   if dx != 0 {
     offsets.push("{dx.abs()} {if dx > 0 { "east" } else { "west" }}")
@@ -123,10 +146,7 @@ fn landing(game: Game, origin: Point, flight: Flight, origin_name: Str) -> Text 
     offsets.push("{dy.abs()} {if dy > 0 { "south" } else { "north" }}")
   }
 
-  place = if offsets.is_empty() { "right on" } else { "{offsets.join(" and ")} of" }
-  is_catchable = courier.is_open_floor(game.race.palace.tile(flight.landing))
-  warning = if is_catchable { "" } else { " It can't be caught there!" }
-  "in {flight.moves_left.with_noun("move", "moves")}, {place} {origin_name}.{warning}"
+  if offsets.is_empty() { none } else { "{offsets.join(" and ")} of {origin_name}" }
 }
 
 fn ending(game: Game, verdict: games.Verdict) -> List<Text> {
