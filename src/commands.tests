@@ -347,3 +347,34 @@ test "undo takes the ghost back, and only ghost or a new game shows or hides it"
     expect (type_in(edit game, line).sentence("ghost is ") else "hidden").cut(',').0 == place
   }
 }
+
+test "the ghost is drawn over my soup's path, and not while it's hidden" {
+  var game = snack("1")
+  expect type_in(edit game, ".waasdwDDdsdd").find("&") is none
+  expect type_in(edit game, "ghost").map[2]
+    == "~~~ . (5>POT . (5)### .  . _@__&_ + #+# +  X5 . (6) . ~~~"
+}
+
+test "the ghost leaves the map once either of us has finished" {
+  var game = small_challenge(".adsDDwd")
+  expect type_in(edit game, "s......").find(`\&/`) == (Point { x: 7, y: 1 }, none)
+  expect type_in(edit game, ".").find("&") is none
+  _ = type_in(edit game, "restart")
+  expect type_in(edit game, "adsDDw").find("_&_") == (Point { x: 7, y: 2 }, none)
+  expect type_in(edit game, "d").find("&") is none
+}
+
+test "a ghost that spills and serves changes nothing of mine but its own tile" (session: Session) {
+  var alone = small_game(), raced = small_challenge("d....a" + "adsDDwd")
+  for typed in session {
+    var plain = answer(edit alone, parse(typed.text), 0)
+    haunted = answer(edit raced, parse(typed.text), 0)
+    has_map = haunted.size > raced.race.palace.height
+    if has_map and raced.ghost() is :running(runner) {
+      tile = haunted[runner.position.y][runner.position.x]
+      if tile.text.has('&') { plain[runner.position.y][runner.position.x] = tile }
+    }
+
+    expect haunted.filter(line => not line[0].text.contains("our friend")) == plain
+  }
+}

@@ -9,6 +9,7 @@ pub data Scene {
   courier: Courier,
   names: [Text],  // of the customers, three letters each
   splats: List<Point> = [],
+  ghost: Courier? = none,
 }
 
 // These are from the 256-color palette.
@@ -32,6 +33,7 @@ table Paint  | code: u8 {
   soup       | 202
   gold       | 226
   alarm      | 160
+  mist       | 250
 }
 
 fn cell(text: Str, ink: Paint, ground: Paint) -> Run {
@@ -132,6 +134,11 @@ pub fn draw(scene: Scene) -> List<List<Run>> {
     draw_splat(edit rows[point.y][point.x], scene.palace.tile(point))
   }
 
+  if scene.courier.soup is :flying(flight) { draw_path(edit rows, scene.palace, flight) }
+
+  // The ghost covers splatter and the soup's path, and all that's drawn from here on covers it.
+  if scene.ghost is some(ghost) { draw_ghost(edit rows, scene.palace, ghost) }
+
   throws = possible_throws(scene.palace, scene.courier)
   for drawn, flight in throws {
     invariant has_no_false_count(rows, scene.names, throws, none)
@@ -209,21 +216,44 @@ fn draw_preview(flight: Flight, throws: [Flight]) -> Run {
   cell(if is_disputed { " ??" } else { countdown("?", flight) }, :ink, :white)
 }
 
-// Draws the soup, the path that it has yet to fly, and its marker.
-fn draw_flight(edit rows: List<List<Run>>, plan: Palace, flight: Flight) {
-  claim reads(rows, flight.landing, label('X', flight.moves_left))
-  claim adds_no_count(old rows, rows, flight.landing)
+// Draws the path that the soup has yet to fly.
+fn draw_path(edit rows: List<List<Run>>, plan: Palace, flight: Flight) {
+  claim adds_no_count(old rows, rows, none)
 
   path = arcs.trace_throw(plan, flight.trampoline, flight.direction).path
-  flown = path.size - flight.moves_left
-  for point in path[flown..] {
+  for point in path.last_items(flight.moves_left) {
     edit run = rows[point.y][point.x]
     if plan.tile(point) is :floor | :wall {
       run.text = if plan.tile(point) is :wall { "#+#" } else { " + " }
       run.style.color = :numbered(Paint.soup.code)
     }
   }
+}
 
+fn draw_ghost(edit rows: List<List<Run>>, plan: Palace, ghost: Courier) {
+  // It hides no landmark, since it changes just the tile where it stands, if that's plain floor.
+  claim rows.size == old rows.size and every y, row in rows {
+    row.size == (old rows)[y].size and every x, run in row {
+      run == (old rows)[y][x]
+        or (x == ghost.position.x and y == ghost.position.y and plan.tile(ghost.position) is :floor)
+    }
+  }
+
+  claim adds_no_count(old rows, rows, none)
+
+  if plan.tile(ghost.position) is not :floor { return }
+
+  text = if ghost.soup is :in_bowl { `\&/` } else { "_&_" }
+  rows[ghost.position.y][ghost.position.x] = cell(text, :ink, :mist)
+}
+
+// Draws the soup and its marker.
+fn draw_flight(edit rows: List<List<Run>>, plan: Palace, flight: Flight) {
+  claim reads(rows, flight.landing, label('X', flight.moves_left))
+  claim adds_no_count(old rows, rows, flight.landing)
+
+  path = arcs.trace_throw(plan, flight.trampoline, flight.direction).path
+  flown = path.size - flight.moves_left
   if flown > 0 {
     soup = path[flown - 1]
     rows[soup.y][soup.x] = cell("~o~", :white, :soup)
@@ -251,10 +281,12 @@ fn countdown(symbol: Str, flight: Flight) -> Text {
   "{symbol}{flight.moves_left}".pad_start(3)
 }
 
-spec fn adds_no_count(before: [List<Run>], after: [List<Run>], except: Point) -> Bool {
+spec fn adds_no_count(before: [List<Run>], after: [List<Run>], except: Point?) -> Bool {
   after.size == before.size and every y, row in after {
     row.size == before[y].size and every x, run in row {
-      (x == except.x and y == except.y) or run.text == before[y][x].text or not has_count(run.text)
+      (except is some(point) and x == point.x and y == point.y)
+        or run.text == before[y][x].text
+        or not has_count(run.text)
     }
   }
 }

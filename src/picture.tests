@@ -130,4 +130,43 @@ test "throws that disagree about a tile's count leave ?? there, in a preview's c
   drawn.put(at(1, 1), :trampoline(Trampoline { reach: 5, tilt: :east }))
   expect draw(Scene { palace: drawn, courier: Courier.new(drawn), names: [] })[1][6]
     == Run { ..preview, text: " ??" }
+  check_ghost_everywhere(
+    Scene { palace: drawn, courier: Courier.new(drawn), names: [] },
+    :spilled,
+    "_&_",
+  )
+}
+
+// Puts the ghost on each tile in turn, and compares the map with the one that has no ghost.
+fn check_ghost_everywhere(scene: Scene, soup: courier.Soup, text: Str) {
+  plain = draw(scene)
+  mine = plain[scene.courier.position.y][scene.courier.position.x].style
+  for y, row in plain {
+    for x, run in row {
+      var expected = copy plain
+      if scene.palace.tile(at(x, y)) is :floor and run.text is " . " | " + " | "*%*" {
+        expected[y][x] = cell(text, :ink, :mist)
+        theirs = expected[y][x].style
+        expect theirs.color != mine.color and theirs.background != mine.background
+      }
+
+      ghost = Courier { position: at(x, y), soup, is_waiting: [false; palace.max_customers] }
+      expect draw(Scene { ..scene, ghost }) == expected
+    }
+  }
+}
+
+// The route has a preview, a flight, a catch and a served customer.
+test "a ghost covers just bare floor, its splatter and the soup's path, and has no throw drawn" {
+  plan = two_rooms()
+  flight = Flight { trampoline: at(3, 1), direction: :west, landing: at(0, 1), moves_left: 2 }
+  names: List<Text> = ["Ivy", "Mog"]
+  var state = Courier.new(plan)
+  for move in routes.parse("sddsDDw") else panic("not a route") {
+    state = courier.step(plan, state, move).courier
+    scene = Scene { palace: plan, courier: state, names, splats: [at(2, 2), at(5, 1), at(0, 0)] }
+    check_ghost_everywhere(scene, :in_bowl, `\&/`)
+    check_ghost_everywhere(scene, :flying(flight), "_&_")
+    check_ghost_everywhere(scene, :spilled, "_&_")
+  }
 }

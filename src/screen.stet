@@ -77,6 +77,7 @@ pub fn board(game: Game, news: [Text]) -> List<Line> {
     courier: game.courier(),
     names,
     splats: game.splats(),
+    ghost: if game.ghost() is :running(runner) { runner } else { none },
   }
 
   bold = Style { bold: true }
