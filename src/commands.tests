@@ -221,6 +221,7 @@ test "soup lands on a trampoline that its throw has already used" {
 test "help gives the map's whole key, and says how a loop ends" {
   key = `
       \@/  you, with soup            _@_  you, with an empty bowl
+      \&/  a ghost, with soup        _&_  a ghost, with an empty bowl
       Ivy  a waiting customer        ^_^  a served one
       (4)  a trampoline, which throws soup 4 tiles, at one tile a move.
            Soup that comes down on another one bounces on, unless this

@@ -111,3 +111,19 @@ test "the program prints each answer whole, in order, and nothing else" with sce
     expect run_command("snack-1", input: typed.join("\n")).stdout == expected
   })
 }
+
+test "help and --help explain challenges" with scenarios {
+  commands_key = `
+      rival    the rival's whole route
+      ghost    show or hide your friend's ghost, or else the rival's
+      undo, u  take back your last line
+      restart  try this palace again
+      new      another palace. Or: new snack, new lunch, new banquet, new SEED
+               To race a friend's run: new CHALLENGE
+      help     the rules and the map's key
+    `
+  with_tool(() => {
+    expect run_command("snack-1", input: "help\n").stdout.contains(commands_key)
+    expect run_command("--help").stdout.contains("Every ending prints a challenge, SEED:ROUTE,")
+  })
+}

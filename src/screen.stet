@@ -21,6 +21,7 @@ const rules = `
 
 const legend = `
     \@/  you, with soup            _@_  you, with an empty bowl
+    \&/  a ghost, with soup        _&_  a ghost, with an empty bowl
     Ivy  a waiting customer        ^_^  a served one
     (4)  a trampoline, which throws soup 4 tiles, at one tile a move.
          Soup that comes down on another one bounces on, unless this
@@ -39,9 +40,11 @@ const legend = `
 const commands = `
     hint     the best moves to your next catch or customer
     rival    the rival's whole route
+    ghost    show or hide your friend's ghost, or else the rival's
     undo, u  take back your last line
     restart  try this palace again
     new      another palace. Or: new snack, new lunch, new banquet, new SEED
+             To race a friend's run: new CHALLENGE
     help     the rules and the map's key
     quit     leave the palace
   `
