@@ -27,12 +27,19 @@ for seed in snack-2 lunch-4821 banquet-7; do
   read_until 'YOU WIN!*'
   read_until "That's a perfect service."
 
+  # Its challenge is accepted, with a move for each digit.
+  read_until 'Challenge a friend: *'
+  digits=${line##*:}
+  echo "new ${line##* }" >&3
+  read_until "Your friend took ${#digits} moves, with 0 spills."
+
   # The rival's route, typed back in, ties with no spill.
   printf 'restart\nrival\nundo\n' >&3
   read_until "The rival's *"
   while read -r line <&4 && [ "$line" != "There's nothing to undo." ]; do echo "$line" >&3; done
   read_until 'A dead heat.*'
   read_until 'You took * with 0 spills.*'
+  read_until 'Your friend beat you by * moves.'
 
   echo quit >&3
   read_until 'Mind the step.*'

@@ -12,3 +12,17 @@ grep -q '^Moves 2 ' out
 # The largest palace for many turns, and then a line of a million moves.
 { yes . | head -n 1000; head -c 1000000 /dev/zero | tr '\0' .; } | "$PROGRAM" banquet-7 > out
 grep -q '^Moves 1001000 ' out
+
+# Repeats a character.
+repeat() { head -c "$2" /dev/zero | tr '\0' "$1"; }
+
+# A challenge that's nearly as long as an argument can be.
+"$PROGRAM" "snack-1:$(repeat 9 130000)3367781123321211545884344478851" < /dev/null > out
+grep -q '^Your friend took 130031 moves' out
+
+# A run of a million moves prints a challenge that can be taken up, and tied.
+{ repeat . 1000000; echo ssASSDwwassawawwWdWDDdsdddSDDWw; } > moves
+"$PROGRAM" snack-1 < moves | sed -n 's/^Challenge a friend: soup/new/p' > challenge
+cat challenge moves | "$PROGRAM" snack-2 > out
+grep -q '^Your friend took 1000031 moves' out
+grep -q '^You tied with your friend' out
