@@ -49,6 +49,7 @@ pub fn replay(plan: Palace, route: [Move]) -> List<Turn> {
     invariant runs.last_turn(plan, route[..made]) is some(last) and last.courier == state
     invariant runs.is_record(plan, route[..made], turns)
 
+    proof runs.starts_legally(plan, route, made + 1)
     if state.is_finished() { fail Flaw.impossible_move(made + 1) }
     turn = courier.step(plan, state, move) catch _ { fail Flaw.impossible_move(made + 1) }
     turns.push(turn)

@@ -36,6 +36,14 @@ pub spec fn is_clean(plan: Palace, route: [Move]) -> Bool {
     }
 }
 
+// No later move can make up for one that was refused.
+pub proof fn starts_legally(plan: Palace, route: [Move], made: Int) {
+  require 0 <= made <= route.size
+  claim if last_turn(plan, route) is not none { last_turn(plan, route[..made]) is not none }
+
+  if made < route.size { starts_legally(plan, route[..route.size - 1], made) }
+}
+
 // Whether move number `index` walks a full bowl into the customer.
 spec fn serves(plan: Palace, route: [Move], index: Int, customer: Customer) -> Bool {
   0 <= index < route.size
