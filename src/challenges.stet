@@ -28,6 +28,12 @@ pub fn parse(text: Str) -> Challenge? {
   Challenge { seed: try seeds.parse_full(seed), route: try routes.from_digits(digits) }
 }
 
+// A friend reads just the seed and the route that were printed.
+pub proof fn reads_back(challenge: Challenge) {
+  require not challenge.route.is_empty()
+  claim parse(challenge.text()) == challenge
+}
+
 // Makes the route from the kitchen, and returns its turns if it finishes the palace.
 pub fn replay(plan: Palace, route: [Move]) -> List<Turn> {
   claim succeeds == runs.is_complete(plan, route)

@@ -201,6 +201,15 @@ fn Game.ghost_of(self, turns: [Turn]) -> Ghost {
   :running(turns[..@moves()].last()?.courier else Courier.new(@race.palace))
 }
 
+// Any finished game is accepted as a challenge, with the same moves and spills.
+pub proof fn can_be_raced(game: Game) {
+  require game.courier().is_finished()
+  claim Game.against_friend(game.race, game.route) returns raced
+    and raced.friend is some(friend)
+    and friend.route == game.route
+    and friend.turns == game.turns
+}
+
 // In any race, a player who makes the rival's moves ties, and one who makes the best moves wins.
 pub fn can_be_tied_and_won(race: Race) -> Bool {
   claim result

@@ -36,8 +36,29 @@ pub fn spell(route: [Move]) -> Text {
   text
 }
 
-// Returns none if any character isn't a move's digit.
+// Whether the text is the route, with 1 to 9 for w a s d W A S D and a wait.
+pub spec fn is_in_digits(route: [Move], text: [u8]) -> Bool {
+  text.size == route.size and every index, move in route { text[index] == digit_for(move) }
+}
+
+spec fn digit_for(move: Move) -> u8 {
+  match move {
+    :walk(:north) => '1'
+    :walk(:west) => '2'
+    :walk(:south) => '3'
+    :walk(:east) => '4'
+    :sprint(:north) => '5'
+    :sprint(:west) => '6'
+    :sprint(:south) => '7'
+    :sprint(:east) => '8'
+    :wait => '9'
+  }
+}
+
 pub fn from_digits(text: Str) -> List<Move>? {
+  claim (result is not none) == every digit in text.bytes { '1' <= digit <= '9' }
+  claim if result is some(moves) { is_in_digits(moves, text) }
+
   var route = List<Move>()
   for digit in text.bytes {
     key = try keys.first_where(key => key.digit == digit)
@@ -48,6 +69,8 @@ pub fn from_digits(text: Str) -> List<Move>? {
 }
 
 pub fn to_digits(route: [Move]) -> Text {
+  claim is_in_digits(route, result)
+
   var text = ""
   for move in route { text.push(key_for(move).digit) }
   text
