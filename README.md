@@ -1,7 +1,7 @@
 # Catch Your Own Soup
 
 Bounce soup over the walls of a sunken palace, then race around by the doors to get your bowl under
-it. Serve every customer in fewer moves than the rival courier, and hand the seed to a friend.
+it. Serve every customer in fewer moves than the rival courier, and challenge a friend to beat you.
 
 Build it with `stet release -o out/soup`, and then:
 
@@ -17,8 +17,23 @@ Type a line of moves and press Enter: `w a s d` walk, `W A S D` sprint, and `.` 
     ~~~ . (5>POT~o~(5)#+# X3 . (5) .  . ### .  .  . (6) . ~~~
 
 You're `_@_`, and the soup, `~o~`, lands on the `X` in 3 moves. `Dds` takes you through the hatch
-and catches it. `help` has the map's key, and there are also `hint`, `rival`, `undo`, `restart`,
-`new` and `quit`. The map is in color on a terminal, unless NO_COLOR is set.
+and catches it. `help` has the map's key, and there are also `hint`, `rival`, `ghost`, `undo`,
+`restart`, `new` and `quit`. The map is in color on a terminal, unless NO_COLOR is set.
+
+## Challenges and ghosts
+Every ending prints a challenge: the seed, a colon, and a digit for each move that you made and
+didn't take back. 1 to 9 stand for `w a s d W A S D .`. It goes wherever a seed does, on the command
+line or after `new`, which also takes one that's too long for your system's command line:
+
+    out/soup snack-1:3367781123321211545884344478851
+
+Its route is replayed from the kitchen, and may spill. It's refused unless every move can be made and
+the last one serves the last customer. So a challenge shows that a route is legal, but not who found
+it or with what help. Your ending says who took fewer moves.
+
+Your friend's ghost makes a move for each of yours. It reads `\&/` with soup and `_&_` without, and
+is only drawn on plain floor, but a line below the map says where it is. `ghost` hides or shows it.
+Without a challenge, the ghost is the rival's, and starts hidden.
 
 ## What's proved
 These hold on any floor plan, for every call that returns. They don't rule out a crash.
@@ -49,8 +64,22 @@ These hold on any floor plan, for every call that returns. They don't rule out a
 - Through any play, undo and restart, your game is a route of legal moves from the kitchen, and your
   score is its length. A move that you typed is only dropped once the line has reached a refusal, a
   spill or the end of the game. `undo` takes back just the last line that made a move.
-- `hint`, `rival` and `help` change nothing, and only `new` changes the palace or the rival.
+- `hint`, `rival` and `help` change nothing, and only `new` changes the palace, the rival or the
+  challenge.
 - You win exactly when you've finished in fewer moves than the rival, and tie in as many.
+
+**Challenges** (src/challenges.stet, src/routes.stet, src/games.stet, src/commands.stet)
+- A challenge that's spelled properly is accepted exactly when its route is legal and ends by serving
+  the last customer, in the palace that its seed always makes. If a move can't be made, the refusal
+  has the number of the first such move.
+- The route of any finished game is accepted, with the same moves and spills, and a challenge reads
+  back as the seed and the route that it was written from.
+
+**The ghost** (src/games.stet, src/commands.stet, src/picture.stet)
+- While it's shown and you haven't finished, it's where its route was after your number of moves,
+  until that route's last move. `ghost` costs no move, and only that and `new` show or hide it.
+- Drawing it changes no tile but its own, and only if that's plain floor. All that's said above of
+  moves, the marker and the score holds with a ghost too.
 
 **The rival** (src/races.stet)
 - The referee accepts exactly the routes that are legal from the kitchen, spill nothing and end by
@@ -75,6 +104,10 @@ routes before each palace is shown, and the program stops if either is rejected.
   src/dead_ends.tests tries each move from every state of many small palaces, alone and in a line.
 - That splatter leaves the kitchen, trampolines, hatches, gargoyles and customers as they were, in
   color too.
+- Which challenges count as misspelled, that the ending prints the challenge of the run just played,
+  and the sentences about your friend and the ghost.
+- That the map shows the ghost where it is, over splatter and the soup's path, and never over you or
+  your soup.
 - Reading what you type, spelling the rival's route, the rest of the map and the words, including
   the printed score and verdict, and printing it all. src/commands.tests tries every key along a
   rival's route and reads the screen, and test/play.sh plays each size of palace to the end.
