@@ -18,9 +18,12 @@ None.
     warning is never false.
 11. My friend's score is real: a challenge is accepted exactly when its route is legal and ends by
     serving the last customer.
-12. Every challenge that an ending prints is accepted, with that run's palace, moves and spills.
+12. Every challenge that an ending prints is accepted, with that run's palace, moves and spills,
+    whatever name signs it.
 13. The ghost is where its route really was after my number of moves. It never changes my game, and
     never hides a count or a landmark.
+14. A name changes no palace, no score and no ghost's route.
+15. An unsigned challenge is printed as just SEED:ROUTE, and is played against "your friend".
 
 ## Other rules that a player would notice
 - Soup flies one tile a move, starting with the move after the throw. The courier moves first, and
@@ -57,8 +60,18 @@ None.
   itself is a lunch. A bad seed on the command line exits with 2.
 - A challenge is SEED:ROUTE, where the digits 1 to 9 stand for `w a s d W A S D .`. Every ending
   prints one, on a line that's never wrapped. Its route may spill and go on, and only its moves count.
-- A challenge is one word, as a seed is, and any such word with a colon is one. A name by itself is a
-  full seed, and a size by itself isn't.
+- An unsigned challenge is one word, as a seed is, and any such word with a colon is a challenge. A
+  seed's name by itself is a full seed, and a size by itself isn't.
+- A signed challenge is SEED:ROUTE:NAME. All that follows the second colon is the name, and if that's
+  blank the challenge is misspelled. The name stands in for "your friend", and always takes "'s".
+- `name NAME` signs my challenges, and `name` alone unsigns them, which is how I start. It's free and
+  shows no map, and after the ending it prints the challenge again. Nothing else changes my name, and
+  my ending never has my friend's in its place.
+- A name is any text, with its capitals and without the spaces around it. A control character in it
+  is printed as `?`, except that sentences show any run of white space as one space.
+- What an ending prints after "soup" can be pasted into a shell or after `new`. So a name may be
+  several words in either place, and the challenge is put in single quotes if a shell would misread
+  the name, as with O'Brien, or if one of its words looks like an option.
 - A challenge is refused as a bad seed is, for the first of these: its spelling, its first move that's
   refused or comes after the last customer, or a customer left waiting.
 - The ghost runs my friend's route in a challenge, where it starts shown. Otherwise it runs the
