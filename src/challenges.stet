@@ -1,11 +1,15 @@
-// A challenge is a seed and the route that finished its palace, written as SEED:DIGITS.
+// A challenge is a seed and the route that finished its palace, written as SEED:DIGITS, or as
+// SEED:DIGITS:NAME if it's signed.
 import ./courier { Courier, Move, Turn }
 import ./palace { Palace }
 import ./routes
 import ./runs
 import ./seeds { Seed }
 
-pub data Challenge { seed: Seed, route: List<Move> }
+pub data Challenge { seed: Seed, route: List<Move>, signature: Signature? = none }
+
+// What a player's friends call them.
+pub type Signature = Text where not it.is_empty() and it == it.trim()
 
 // Why a challenge is refused. Moves are counted from 1.
 pub type Flaw = misspelled | impossible_move(Size) | unfinished
@@ -20,15 +24,26 @@ pub Flaw is Shown {
   }
 }
 
-pub fn Challenge.text(self) -> Text { "{@seed.text()}:{routes.to_digits(@route)}" }
-
-pub fn parse(text: Str) -> Challenge? {
-  (seed, some(digits)) = text.cut(':') else return none
-  if digits.is_empty() { return none }
-  Challenge { seed: try seeds.parse_full(seed), route: try routes.from_digits(digits) }
+pub fn Challenge.text(self) -> Text {
+  unsigned = "{@seed.text()}:{routes.to_digits(@route)}"
+  if @signature is some(name) { "{unsigned}:{name}" } else { unsigned }
 }
 
-// A friend reads just the seed and the route that were printed.
+// Whether the word has a second colon, after which everything is a name.
+pub fn is_signed(word: Str) -> Bool { word.count(":") >= 2 }
+
+pub fn parse(text: Str) -> Challenge? {
+  (seed, some(rest)) = text.cut(':') else return none
+  (digits, ending) = rest.cut(':')
+  if digits.is_empty() { return none }
+  Challenge {
+    seed: try seeds.parse_full(seed),
+    route: try routes.from_digits(digits),
+    signature: if ending is some(name) { try Signature.of(name.trim()) } else { none },
+  }
+}
+
+// A friend reads just the seed, the route and the name that were written.
 pub proof fn reads_back(challenge: Challenge) {
   require not challenge.route.is_empty()
   claim parse(challenge.text()) == challenge

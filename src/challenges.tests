@@ -12,14 +12,29 @@ test "a challenge needs a full seed" {
   expect parse("{each("", "snack", "LUNCH", "Banquet", "snack-", "a_b", " a", "crème")}:1") is none
 }
 
-test "a challenge needs one colon, and then nothing but digits from 1 to 9" {
-  rest = each("", ":", ":0", ":120", ":w", ":1.", ":1 2", ":+1", "::1", ":1:1", ":1:", ":١")
+test "a challenge needs a colon, and a route of nothing but digits from 1 to 9" {
+  rest = each("", ":", ":0", ":120", ":w", ":1.", ":1 2", ":+1", "::1", ":1:", ":١")
   expect parse("snack-1{rest}") is none
+}
+
+test "all that follows a second colon is a name, without the spaces around it" {
+  name = each("oXtail", "1", ":", "a:b", "Mary Ann", "Zoë")
+  space = each("", " \t")
+  expect parse("snack-1:1:{space}{name}{space}")?.signature == name
+}
+
+test "a signed challenge needs a full seed, a route and a name" {
+  expect parse(each("snack:1:Ann", "snack-1::Ann", "snack-1:10:Ann", "snack-1:1: ")) is none
 }
 
 test "a printed challenge reads back the same" (course: Course, first: Move, rest: List<Move>) {
   seed = Seed { course, name: each("0", "snack", "lunch-1", "-") }
-  challenge = Challenge { seed, route: [first] + rest }
+  challenge = Challenge {
+    seed,
+    route: [first] + rest,
+    signature: Signature.of(each("", "Ann", ":1:")),
+  }
+
   expect parse(challenge.text()) == challenge
 }
 

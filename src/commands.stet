@@ -34,12 +34,16 @@ pub fn parse(line: Str) -> Command {
     ["undo" | "u"] => :undo
     ["restart"] => :restart
     ["new"] => :new(none)
+    ["new", first, ..] if challenges.is_signed(first) => :new(after_command(line, "new"))
     ["new", seed] => :new(seed)
     ["help" | "?"] => :help
     ["quit"] => :quit
     else => :unknown
   }
 }
+
+// The rest of a line that starts with this command, with its capitals and its inner spaces.
+fn after_command(line: Str, command: Str) -> Str { line.trim()[command.size..].trim() }
 
 pub type BadSeed {}
 
@@ -57,7 +61,9 @@ pub fn start_game(text: Str, fresh_number: Size) -> Game {
   }
 
   claim if succeeds and challenges.parse(text) is some(challenge) {
-    result.race == races.generate(challenge.seed) and result.friend?.route == challenge.route
+    result.race == races.generate(challenge.seed)
+      and result.friend?.route == challenge.route
+      and result.friend?.name == challenge.signature
   }
 
   claim if succeeds {
@@ -66,7 +72,7 @@ pub fn start_game(text: Str, fresh_number: Size) -> Game {
 
   if text.has(':') {
     challenge = challenges.parse(text) else fail challenges.Flaw.misspelled
-    Game.against_friend(races.generate(challenge.seed), challenge.route)
+    Game.against_friend(races.generate(challenge.seed), challenge.route, challenge.signature)
   } else {
     seed = seeds.parse(text, fresh_number) else fail BadSeed {}
     Game.new(races.generate(seed))
@@ -161,4 +167,6 @@ expect parse(" dW. ") == :moves([:walk(:east), :sprint(:north), :wait])
 expect parse("") == :moves([])
 expect parse(" HELP ") == :help
 expect parse("new Lunch-3") == :new("lunch-3")
+expect parse(" NEW\tsnack-1:12:Mary Ann ") == :new("snack-1:12:Mary Ann")
+expect parse("new snack-1:12 34") == :unknown and parse("new a snack-1:12:Ann") == :unknown
 expect parse("ddx") == :unknown and parse("q") == :unknown

@@ -1,5 +1,5 @@
 // One attempt at a race: the moves made so far, and the score.
-import ./challenges
+import ./challenges { Signature }
 import ./courier { Courier, Event, Move, Refusal, Turn }
 import ./menu { Menu }
 import ./palace { Point }
@@ -33,7 +33,7 @@ pub type Game {
   }
 
 // The run that a challenge asks the player to beat.
-pub data Friend { route: List<Move>, turns: List<Turn> }
+pub data Friend { route: List<Move>, turns: List<Turn>, name: Signature? }
 
 pub fn Friend.spills(self) -> Size { @turns.count(turn => turn.event is :spilled(_)) }
 
@@ -55,15 +55,19 @@ pub fn Game.new(take race: Race) -> Game uses nothing {
   Game { menu: Menu.new(race.seed), race }
 }
 
-pub fn Game.against_friend(take race: Race, take route: List<Move>) -> Game uses nothing {
+pub fn Game.against_friend(
+  take race: Race,
+  take route: List<Move>,
+  take name: Signature? = none,
+) -> Game uses nothing {
   claim succeeds == runs.is_complete(race.palace, route)
   claim if succeeds {
     result.race == race and result.route.is_empty() and result.friend?.route == route
   }
 
-  claim if succeeds { result.is_ghost_shown }
+  claim if succeeds { result.is_ghost_shown and result.friend?.name == name }
 
-  friend = Friend { turns: challenges.replay(race.palace, route), route }
+  friend = Friend { turns: challenges.replay(race.palace, route), route, name }
   Game { ..Game.new(race), friend, is_ghost_shown: true }
 }
 

@@ -52,10 +52,23 @@ test "a challenge on the command line is taken up, or refused as a bad seed is" 
       ("snack:33", "a challenge is a full seed, a colon and digits from 1 to 9"),
       ("snack-1:11", "move 2 of that challenge can't be made"),
       ("snack-1:336778112332121154588434447885", "that challenge leaves a customer waiting"),
+      ("snack-1:336778112332121154588434447885:Noodle", "that challenge leaves a customer waiting"),
     ] {
       refused = run_command(text, input: "w\n")
       expect refused.exit_code == 2 and refused.stdout == ""
       expect refused.stderr == "soup: {reason} (see --help)\n"
+    }
+  })
+}
+
+// The best route in snack-1.
+const challenge = "snack-1:3367781123321211545884344478851"
+
+test "a name on the command line is shown, but can't control the terminal" with scenarios {
+  with_tool(() => {
+    for (name, shown) in [("Noodle", "Noodle"), ("\u{1b}[2JNoodle\u{7}", "?[2JNoodle?")] {
+      expect run_command("'{challenge}:{name}'").stdout
+        .contains("\n{shown} took 31 moves, with 0 spills.\n{shown}'s ghost is on your tile,")
     }
   })
 }

@@ -1,6 +1,6 @@
 // Puts what happens into words.
 import ./arcs
-import ./challenges { Challenge }
+import ./challenges { Challenge, Signature }
 import ./courier { Event, Flight, Refusal }
 import ./games { Game, Report }
 import ./palace { Point }
@@ -15,7 +15,7 @@ pub fn ticket(game: Game) -> List<Text> {
   ]
   if game.friend is some(friend) {
     spills = friend.spills().with_noun("spill", "spills")
-    lines.push("Your friend took {friend.route.size} moves, with {spills}.")
+    lines.push("{friend.name else "Your friend"} took {friend.route.size} moves, with {spills}.")
   }
 
   lines
@@ -114,14 +114,14 @@ pub fn status(game: Game) -> List<Text> {
 }
 
 fn describe_ghost(game: Game) -> Text? {
-  name = if game.friend is none { "The rival's ghost" } else { "Your friend's ghost" }
+  name = if game.friend is some(friend) { friend.name else "Your friend" } else { "The rival" }
   match game.ghost() {
     :absent => none
-    :finished => "{name} has finished."
+    :finished => "{name}'s ghost has finished."
     :running(runner) => {
       way = directions(game.courier().position, runner.position, "you")
       served = runner.is_waiting[..game.menu.guests.size].count(is_waiting => not is_waiting)
-      "{name} is {way else "on your tile"}, and has served {served}."
+      "{name}'s ghost is {way else "on your tile"}, and has served {served}."
     }
   }
 }
@@ -169,16 +169,20 @@ fn ending(game: Game, verdict: games.Verdict) -> List<Text> {
       "A perfect service takes {best}."
     },
   ]
-  if game.friend is some(friend) { lines.push(margin(friend.route.size - moves)) }
+  if game.friend is some(friend) { lines.push(margin(friend.route.size - moves, friend.name)) }
   lines
 }
 
 // `lead` is how many fewer moves the player took than their friend.
-fn margin(lead: Int) -> Text {
-  if lead == 0 { return "You tied with your friend." }
+fn margin(lead: Int, name: Signature?) -> Text {
+  if lead == 0 { return "You tied with {name else "your friend"}." }
 
   moves = lead.abs().with_noun("move", "moves")
-  if lead > 0 { "You beat your friend by {moves}." } else { "Your friend beat you by {moves}." }
+  if lead > 0 {
+    "You beat {name else "your friend"} by {moves}."
+  } else {
+    "{name else "Your friend"} beat you by {moves}."
+  }
 }
 
 // The lines that follow an ending. They mustn't be wrapped, so that the challenge can be copied.

@@ -1,0 +1,59 @@
+// Whole sessions with signed challenges.
+import extra/tui
+import ./commands
+import ./games { Game }
+
+// The best route in snack-1 and the rival's, each as it's typed and as a challenge.
+const best_moves = "ssASSDwwassawawwWdWDDdsdddSDDWw"
+const best = "snack-1:3367781123321211545884344478851"
+const slow_moves = "waasdwDDdsdddSDDWwsasaAwWAAASasASSDwwa"
+const slow = "snack-1:12234188434447885132326156667236778112"
+
+fn type_in(edit game: Game, text: Str) -> List<Text> {
+  commands.answer(edit game, commands.parse(text), 0).map(line => tui.format_runs(line, :plain))
+}
+
+test "a friend's name stands in for them, and changes nothing else that I see" {
+  name = each("Noodle", "oXtail", "Peas", "Mary Ann")
+  var signed = commands.start_game("snack-4", 0), unsigned = copy signed
+  for line in [
+    "new {best}",
+    "waasd",
+    "wDDdsdddSDDWwsasaAwWAAASas",
+    "ASSDwwa",
+    "undo",
+    "restart",
+    ".{best_moves}",
+    "new {slow}",
+    best_moves,
+    "restart",
+    slow_moves,
+  ] {
+    expected = type_in(edit unsigned, line)
+      .map(text => text.replace("Your friend", name).replace("your friend", name))
+    expect type_in(edit signed, if line.has(':') { "{line}:{name}" } else { line }) == expected
+  }
+}
+
+test "a signed challenge is refused as an unsigned one is, and the race goes on" {
+  misspelled = "a challenge is a full seed, a colon and digits from 1 to 9"
+  var game = commands.start_game("snack-4:1222222131883821655821623623:Peas", 0)
+  expect type_in(edit game, "restart").has("Peas took 28 moves, with 1 spill.")
+  for (text, reason) in [
+    ("{best}:", misspelled),
+    ("snack-1::Noodle", misspelled),
+    ("snack-1:11:Noodle", "move 2 of that challenge can't be made"),
+    ("snack-1:336:Noodle", "that challenge leaves a customer waiting"),
+  ] {
+    expect type_in(edit game, "new {text}") == ["Sorry, {reason}."]
+  }
+
+  expect type_in(edit game, "w").has("Peas's ghost is on your tile, and has served 0.")
+}
+
+test "a friend's name doesn't outlast their challenge" {
+  var game = commands.start_game("{best}:Peas", 0)
+  expect type_in(edit game, "new {best}").has("Your friend took 31 moves, with 0 spills.")
+  _ = type_in(edit game, "new snack-1")
+  expect type_in(edit game, "ghost").has("The rival's ghost is on your tile, and has served 0.")
+}
