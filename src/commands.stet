@@ -1,6 +1,6 @@
 // Reads a line from the player, and answers it.
 import ./advice
-import ./challenges
+import ./challenges { Signature }
 import ./courier { Move }
 import ./games { Game }
 import ./narrator
@@ -19,6 +19,7 @@ pub type Command =
   | undo
   | restart
   | new(seed_or_challenge: Text?)
+  | name(Signature?)
   | help
   | quit
   | unknown
@@ -36,6 +37,7 @@ pub fn parse(line: Str) -> Command {
     ["new"] => :new(none)
     ["new", first, ..] if challenges.is_signed(first) => :new(after_command(line, "new"))
     ["new", seed] => :new(seed)
+    ["name", ..] => :name(Signature.of(after_command(line, "name")))
     ["help" | "?"] => :help
     ["quit"] => :quit
     else => :unknown
@@ -96,6 +98,13 @@ pub fn answer(edit game: Game, command: Command, fresh_number: Size) -> List<Lin
     (game.is_ghost_shown != old game.is_ghost_shown) == (command is :ghost)
   }
 
+  // `name` changes just the player's name, and nothing else does, not even a signed challenge.
+  claim if command is :name(name) {
+    game == signed(old game, name)
+  } else {
+    game.signature == old game.signature
+  }
+
   // A line is played or taken back exactly once, and a fresh start is in the kitchen.
   claim if command is :moves(line) { game == played(old game, line) }
   claim if command is :undo { game == undone(old game) }
@@ -107,8 +116,8 @@ pub fn answer(edit game: Game, command: Command, fresh_number: Size) -> List<Lin
   claim if command is :restart { game.route.is_empty() }
   claim if command is :new(_) { game == old game or game.route.is_empty() }
 
-  // Whenever the game changes, the player is shown its map as it now stands.
-  claim if game != old game {
+  // Whenever more than their name changes, the player is shown the map as it now stands.
+  claim if game != old game and command is not :name(_) {
     screen.starts_with_map(result, game, picture.possible_throws(game.race.palace, game.courier()))
   }
 
@@ -140,11 +149,17 @@ pub fn answer(edit game: Game, command: Command, fresh_number: Size) -> List<Lin
       screen.board(game, narrator.ticket(game))
     }
     :new(text) => {
+      name = game.signature
       game = start_game(text else game.race.seed.course.name, fresh_number) catch reason {
         return screen.say(["Sorry, {reason}."])
       }
 
+      game.sign(name)
       screen.board(game, narrator.ticket(game))
+    }
+    :name(name) => {
+      game.sign(name)
+      screen.signing(game)
     }
     :help => screen.help()
     :quit => screen.say(["Mind the step. This palace was {game.race.seed.text()}."])
@@ -152,9 +167,14 @@ pub fn answer(edit game: Game, command: Command, fresh_number: Size) -> List<Lin
   }
 }
 
-// These two are for claims, which can't make a call that edits.
+// These three are for claims, which can't make a call that edits.
 fn played(take game: Game, line: [Move]) -> Game {
   _ = game.play(line)
+  game
+}
+
+fn signed(take game: Game, name: Signature?) -> Game {
+  game.sign(name)
   game
 }
 
@@ -169,4 +189,6 @@ expect parse(" HELP ") == :help
 expect parse("new Lunch-3") == :new("lunch-3")
 expect parse(" NEW\tsnack-1:12:Mary Ann ") == :new("snack-1:12:Mary Ann")
 expect parse("new snack-1:12 34") == :unknown and parse("new a snack-1:12:Ann") == :unknown
+expect parse("  NAME   McLadle  ") == :name("McLadle") and parse("name \t") == :name(none)
+expect parse("names") == :unknown
 expect parse("ddx") == :unknown and parse("q") == :unknown

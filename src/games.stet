@@ -9,7 +9,8 @@ import ./runs
 pub type Game {
   pub readonly race: Race,
   pub readonly menu: Menu,
-  pub readonly friend: Friend? = none,  // in a challenge
+  pub readonly friend: Friend? = none,        // in a challenge
+  pub readonly signature: Signature? = none,  // the player's own name
   pub readonly is_ghost_shown: Bool = false,
   pub readonly route: List<Move> = [],  // the moves made, and not taken back
   pub readonly turns: List<Turn> = [],
@@ -93,6 +94,7 @@ pub fn Game.splats(self) -> List<Point> {
 pub fn Game.play(edit self, line: [Move]) -> Report {
   claim @race == old @race and @menu == old @menu
   claim @friend == old @friend and @is_ghost_shown == old @is_ghost_shown
+  claim @signature == old @signature
 
   // Each move that's reported is counted once, and no other is.
   claim result.events.size + result.skipped == line.size
@@ -139,6 +141,7 @@ pub fn Game.play(edit self, line: [Move]) -> Report {
 pub fn Game.undo(edit self) -> Bool {
   claim @race == old @race and @menu == old @menu
   claim @friend == old @friend and @is_ghost_shown == old @is_ghost_shown
+  claim @signature == old @signature
   claim result == (old @moves() > 0)
   claim @route == (old @route)[..(old @line_starts).last() else 0]
   claim @line_starts == (old @line_starts)[..max(old @line_starts.size - 1, 0)]
@@ -152,6 +155,7 @@ pub fn Game.undo(edit self) -> Bool {
 pub fn Game.restart(edit self) {
   claim @race == old @race and @menu == old @menu and @route.is_empty()
   claim @friend == old @friend and @is_ghost_shown == old @is_ghost_shown
+  claim @signature == old @signature
 
   @route.clear()
   @turns.clear()
@@ -173,6 +177,12 @@ pub fn Game.verdict(self) -> Verdict? {
 pub fn Game.rival_served(self) -> Size {
   races.replay(@race.palace, Courier.new(@race.palace), @race.rival_route.first_items(@moves()))
     .count(event => event is :served(_))
+}
+
+pub fn Game.sign(edit self, take name: Signature?) {
+  claim self == Game { ..old self, signature: name }
+
+  @signature = name
 }
 
 pub fn Game.switch_ghost(edit self) {

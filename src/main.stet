@@ -10,6 +10,7 @@ import ./screen { Line }
 // Bounce soup over the walls of a sunken palace, and get your bowl underneath before it lands.
 // Every ending prints a challenge, SEED:ROUTE, which has a digit from 1 to 9 for each move.
 // Give one in place of SEED to race that run's ghost, and try to beat its score.
+// To sign yours, type name and your name as you play. It then reads SEED:ROUTE:NAME.
 data Options {
   // a friend's seed, such as lunch-4821, or snack, lunch or banquet for a new palace of that size
   seed: Text = "snack",

@@ -133,10 +133,12 @@ test "help and --help explain challenges" with scenarios {
       restart  try this palace again
       new      another palace. Or: new snack, new lunch, new banquet, new SEED
                To race a friend's run: new CHALLENGE
+      name     sign your challenges, as in: name Noodle
       help     the rules and the map's key
     `
   with_tool(() => {
     expect run_command("snack-1", input: "help\n").stdout.contains(commands_key)
     expect run_command("--help").stdout.contains("Every ending prints a challenge, SEED:ROUTE,")
+    expect run_command("--help").stdout.contains("To sign yours, type name")
   })
 }

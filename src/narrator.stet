@@ -187,11 +187,19 @@ fn margin(lead: Int, name: Signature?) -> Text {
 
 // The lines that follow an ending. They mustn't be wrapped, so that the challenge can be copied.
 pub fn invitation(game: Game) -> List<Text> {
-  if not game.courier().is_finished() { return [] }
+  line = challenge_line(game) else return []
+  [line, "Type new for another palace, restart to try again, or quit."]
+}
 
-  challenge = Challenge { seed: game.race.seed, route: game.route }
-  [
-    "Challenge a friend: soup {challenge.text()}",
-    "Type new for another palace, restart to try again, or quit.",
-  ]
+// Returns none until everyone has been served.
+pub fn challenge_line(game: Game) -> Text? {
+  if not game.courier().is_finished() { return none }
+
+  challenge = Challenge { seed: game.race.seed, route: game.route, signature: game.signature }
+  "Challenge a friend: soup {challenge.text()}"
+}
+
+pub fn signing(game: Game) -> Text {
+  name = game.signature else return "Your challenges are now unsigned."
+  "Your challenges are now signed {name}."
 }

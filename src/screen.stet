@@ -45,6 +45,7 @@ const commands = `
     restart  try this palace again
     new      another palace. Or: new snack, new lunch, new banquet, new SEED
              To race a friend's run: new CHALLENGE
+    name     sign your challenges, as in: name Noodle
     help     the rules and the map's key
     quit     leave the palace
   `
@@ -89,6 +90,13 @@ pub fn board(game: Game, news: [Text]) -> List<Line> {
     + say(narrator.status(game), bold)
     + unwrapped(narrator.invitation(game), bold)
     + verbatim("")
+}
+
+// The answer to `name`.
+pub fn signing(game: Game) -> List<Line> {
+  answer = say([narrator.signing(game)])
+  challenge = narrator.challenge_line(game) else return answer
+  answer + unwrapped([challenge], Style { bold: true })
 }
 
 pub fn say(paragraphs: [Text], style: Style = Style {}) -> List<Line> {

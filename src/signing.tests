@@ -57,3 +57,39 @@ test "a friend's name doesn't outlast their challenge" {
   _ = type_in(edit game, "new snack-1")
   expect type_in(edit game, "ghost").has("The rival's ghost is on your tile, and has served 0.")
 }
+
+fn invitation(challenge: Str) -> Text { "Challenge a friend: soup {challenge}" }
+
+test "my ending never passes on a friend's name, and can be signed or unsigned afterward" {
+  var game = commands.start_game("{best}:Noodle", 0)
+  ending = type_in(edit game, slow_moves)
+  expect ending.has("Noodle beat you by 7 moves.") and ending.has(invitation(slow))
+  expect type_in(edit game, "name Crouton")
+    == ["Your challenges are now signed Crouton.", invitation("{slow}:Crouton")]
+  expect type_in(edit game, "name") == ["Your challenges are now unsigned.", invitation(slow)]
+}
+
+test "my name lasts through undo, restart and new" {
+  var game = commands.start_game("snack-1", 0)
+  _ = type_in(edit game, "w")
+  expect type_in(edit game, "  NAME   McLadle  ") == ["Your challenges are now signed McLadle."]
+  _ = type_in(edit game, "new snack-1:11:Refused")
+  _ = type_in(edit game, each("undo", "restart", "new snack-1", "new {slow}:oXtail"))
+  expect type_in(edit game, best_moves).has(invitation("{best}:McLadle"))
+}
+
+test "name makes no move, and has no challenge to print once the ending is taken back" {
+  var game = commands.start_game("snack-1", 0)
+  expect type_in(edit game, "name") == ["Your challenges are now unsigned."]
+  for line in ["name Dumpling", best_moves, "undo"] { _ = type_in(edit game, line) }
+  expect type_in(edit game, "name Wads") == ["Your challenges are now signed Wads."]
+  expect type_in(edit game, best_moves).has(invitation("{best}:Wads"))
+}
+
+test "a challenge with a long name is never wrapped" {
+  name = "Her Most Serene Highness the Dowager Duchess of Mulligatawny"
+  var game = commands.start_game("snack-1", 0)
+  _ = type_in(edit game, best_moves)
+  expect type_in(edit game, "name {name}").last() == invitation("{best}:{name}")
+  expect type_in(edit game, "").has(invitation("{best}:{name}"))
+}
