@@ -67,8 +67,9 @@ None.
 - `name NAME` signs my challenges, and `name` alone unsigns them, which is how I start. It's free and
   shows no map, and after the ending it prints the challenge again. Nothing else changes my name, and
   my ending never has my friend's in its place.
-- A name is any text, with its capitals and without the spaces around it. A control character in it
-  is printed as `?`, except that sentences show any run of white space as one space.
+- A name is any text, with its capitals and without the spaces around it. Control characters are
+  shown as `?` and invisible ones are dropped, so `name` with only invisible ones unsigns. Sentences
+  show a run of spaces as one.
 - What an ending prints after "soup" can be pasted into a shell or after `new`. So a name may be
   several words in either place, and the challenge is put in single quotes if a shell would misread
   the name, as with O'Brien, or if one of its words looks like an option.

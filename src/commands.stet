@@ -4,6 +4,7 @@ import ./challenges { Signature }
 import ./courier { Move }
 import ./games { Game }
 import ./narrator
+import ./pasting
 import ./picture
 import ./races
 import ./routes
@@ -35,9 +36,10 @@ pub fn parse(line: Str) -> Command {
     ["undo" | "u"] => :undo
     ["restart"] => :restart
     ["new"] => :new(none)
-    ["new", first, ..] if challenges.is_signed(first) => :new(after_command(line, "new"))
+    ["new", first, ..] if challenges.is_signed(first) =>
+      :new(pasting.unquote(after_command(line, "new")))
     ["new", seed] => :new(seed)
-    ["name", ..] => :name(Signature.of(after_command(line, "name")))
+    ["name", ..] => :name(Signature.of(pasting.as_printed(after_command(line, "name"))))
     ["help" | "?"] => :help
     ["quit"] => :quit
     else => :unknown

@@ -3,6 +3,7 @@ import cli
 import io
 import terminal
 import extra/tui
+import ./challenges
 import ./commands
 import ./narrator
 import ./screen { Line }
@@ -18,6 +19,17 @@ data Options {
 
 Options is cli.Cli { seed as "SEED" }
 
+// A shell passes a challenge as several arguments if its name is several words.
+fn seed_or_challenge() -> Text {
+  options = cli.read<Options>("soup") catch e {
+    words = Env.args().map(word => "{word}")
+    if e.reason is :too_many and challenges.is_signed(words[0]) { return words.join(" ") }
+    fail e
+  }
+
+  options.seed
+}
+
 // A new palace gets a number that's short enough to tell a friend.
 fn fresh_number() -> Size { Random.below(100_000) }
 
@@ -27,8 +39,8 @@ fn print(lines: [Line]) {
 }
 
 fn main() -> u8 {
-  options = cli.read<Options>("soup") catch e { return cli.report(e) }
-  var game = commands.start_game(options.seed, fresh_number()) catch reason {
+  start = seed_or_challenge() catch e { return cli.report(e) }
+  var game = commands.start_game(start, fresh_number()) catch reason {
     return cli.report(cli.invalid("soup", "{reason}"))
   }
 

@@ -73,6 +73,16 @@ test "a name on the command line is shown, but can't control the terminal" with 
   })
 }
 
+test "only a signed challenge can be several arguments" with scenarios {
+  with_tool(() => {
+    expect run_command("{challenge}:Mary Ann").stdout.contains("Mary Ann took 31 moves")
+    for arguments in ["snack 1", "{challenge} Ann", "snack {challenge}:Ann"] {
+      refused = run_command(arguments)
+      expect refused.exit_code == 2 and refused.stderr.contains("too many arguments")
+    }
+  })
+}
+
 test "every line but the challenge fits in 80 columns" with scenarios {
   with_tool(() => {
     best = race_for("banquet-8").best_route

@@ -4,6 +4,7 @@ import ./challenges { Challenge, Signature }
 import ./courier { Event, Flight, Refusal }
 import ./games { Game, Report }
 import ./palace { Point }
+import ./pasting
 import ./picture
 
 pub fn ticket(game: Game) -> List<Text> {
@@ -196,7 +197,7 @@ pub fn challenge_line(game: Game) -> Text? {
   if not game.courier().is_finished() { return none }
 
   challenge = Challenge { seed: game.race.seed, route: game.route, signature: game.signature }
-  "Challenge a friend: soup {challenge.text()}"
+  "Challenge a friend: soup {pasting.quote(challenge.text())}"
 }
 
 pub fn signing(game: Game) -> Text {

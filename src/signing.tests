@@ -1,7 +1,9 @@
 // Whole sessions with signed challenges.
 import extra/tui
+import ./challenges
 import ./commands
 import ./games { Game }
+import ./samples { small_game }
 
 // The best route in snack-1 and the rival's, each as it's typed and as a challenge.
 const best_moves = "ssASSDwwassawawwWdWDDdsdddSDDWw"
@@ -92,4 +94,27 @@ test "a challenge with a long name is never wrapped" {
   _ = type_in(edit game, best_moves)
   expect type_in(edit game, "name {name}").last() == invitation("{best}:{name}")
   expect type_in(edit game, "").has(invitation("{best}:{name}"))
+}
+
+test "whatever name I type, new reads my printed challenge as my run" (name: Text) {
+  var game = small_game()
+  _ = type_in(edit game, "adsDDwd")
+  printed = type_in(edit game, "name {name}").last() else panic("there's no answer")
+  pasted = printed.strip_prefix(invitation("")) else panic("there's no challenge")
+  :new(some(text)) = commands.parse("new {pasted}") else panic("new didn't catch that")
+  challenge = challenges.parse(text) else panic("the challenge is misspelled")
+  expect challenge.seed == game.race.seed and challenge.route == game.route
+  expect challenge.signature == game.signature
+}
+
+test "what can't be printed of a name doesn't spoil my challenge" {
+  (name, challenge) = each(
+    ("\u{301}", "{best}"),
+    ("\u{200b} \u{202e}", "{best}"),
+    ("Al \u{200b}-h", "'{best}:Al -h'"),
+    ("Al\u{1b}", "'{best}:Al?'"),
+  )
+  var game = commands.start_game("snack-1", 0)
+  _ = type_in(edit game, "name {name}")
+  expect type_in(edit game, best_moves).has(invitation(challenge))
 }

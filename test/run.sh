@@ -26,3 +26,21 @@ grep -q '^Your friend took 130031 moves' out
 cat challenge moves | "$PROGRAM" snack-2 > out
 grep -q '^Your friend took 1000031 moves' out
 grep -q '^You tied with your friend' out
+
+# A signed challenge can be pasted into a real shell, or after new.
+soup() { "$PROGRAM" "$@" < /dev/null; }
+signed_by() {
+  printf 'name %s\nssASSDwwassawawwWdWDDdsdddSDDWw\n' "$1" | "$PROGRAM" snack-1 |
+    sed -n 's/^Challenge a friend: soup //p'
+}
+for name in Noodle 'Mary Ann' Zoë "O'Brien" 'Tom & Jerry' ':-)' '>_<' '$HOME' '"Al" \ *' 'Al -h'; do
+  pasted=$(signed_by "$name")
+  eval "soup $pasted" > out
+  grep -qxF "$name took 31 moves, with 0 spills." out
+  printf 'new %s\n' "$pasted" | "$PROGRAM" snack-2 > out
+  grep -qxF "$name took 31 moves, with 0 spills." out
+done
+
+# A name of a million letters.
+echo "new $(signed_by "$(repeat N 1000000)")" | "$PROGRAM" snack-2 > out
+test "$(grep "^N*'s$" out | wc -c)" -eq 1000003
