@@ -71,7 +71,9 @@ pub fn start_game(text: Str, fresh_number: Size) -> Game {
   }
 
   claim if succeeds {
-    result.route.is_empty() and (result.friend is not none) == text.has(':')
+    result.route.is_empty()
+      and (result.friend is not none) == text.has(':')
+      and result.signature is none
   }
 
   if text.has(':') {
@@ -81,6 +83,23 @@ pub fn start_game(text: Str, fresh_number: Size) -> Game {
     seed = seeds.parse(text, fresh_number) else fail BadSeed {}
     Game.new(races.generate(seed))
   }
+}
+
+// A name can't get a challenge accepted or refused, or change its palace, its score or its ghost.
+pub proof fn name_changes_no_race(challenge: challenges.Challenge) {
+  require not challenge.route.is_empty()
+
+  spec unsigned = challenges.Challenge { ..challenge, signature: none }
+  claim (start_game(challenge.text(), 0) returns _) == (start_game(unsigned.text(), 0) returns _)
+  claim if start_game(challenge.text(), 0) returns named
+      and start_game(unsigned.text(), 0) returns plain {
+    named.race == plain.race
+      and named.friend?.route == plain.friend?.route
+      and named.friend?.turns == plain.friend?.turns
+  }
+
+  challenges.reads_back(challenge)
+  challenges.reads_back(unsigned)
 }
 
 // `fresh_number` names the next palace, if the player asks for one and gives no name.
