@@ -18,7 +18,7 @@ Type a line of moves and press Enter: `w a s d` walk, `W A S D` sprint, and `.` 
 
 You're `_@_`, and the soup, `~o~`, lands on the `X` in 3 moves. `Dds` takes you through the hatch
 and catches it. `help` has the map's key, and there are also `hint`, `rival`, `ghost`, `undo`,
-`restart`, `new` and `quit`. The map is in color on a terminal, unless NO_COLOR is set.
+`restart`, `new`, `name` and `quit`. The map is in color on a terminal, unless NO_COLOR is set.
 
 ## Challenges and ghosts
 Every ending prints a challenge: the seed, a colon, and a digit for each move that you made and
@@ -34,6 +34,18 @@ it or with what help. Your ending says who took fewer moves.
 Your friend's ghost makes a move for each of yours. It reads `\&/` with soup and `_&_` without, and
 is only drawn on plain floor, but a line below the map says where it is. `ghost` hides or shows it.
 Without a challenge, the ghost is the rival's, and starts hidden.
+
+## Signing a challenge
+`name Noodle` signs your challenges until you change it or quit, and `name` alone unsigns them. If
+you've already finished, either one prints your challenge again. The name follows a second colon:
+
+    out/soup snack-1:3367781123321211545884344478851:Noodle
+
+Whoever takes it up reads "Noodle" in place of "your friend". A name doesn't prove who played, since
+anyone can type any name, or edit the one in a challenge.
+
+A name can be several words. If a shell would misread it, as it would O'Brien, the challenge is
+printed in quotes. Paste it as it's printed, on the command line or after `new`.
 
 ## What's proved
 These hold on any floor plan, for every call that returns. They don't rule out a crash.
@@ -53,10 +65,10 @@ These hold on any floor plan, for every call that returns. They don't rule out a
   throw has already used lands there.
 - Whatever you do, the marker stays put and counts down by one a move, and the soup lands on it when
   the count runs out. You catch it exactly when you're there, on open floor.
-- Each command that changes the game answers with a map that has the marker and its count on that
-  tile. Every throw that's one step away has a preview on its landing tile, unless you're standing
-  there. That has the count of all the throws that would land there, or reads `??` if their counts
-  differ. No other tile shows a count.
+- Each command but `name` that changes the game answers with a map that has the marker and its count
+  on that tile. Every throw that's one step away has a preview on its landing tile, unless you're
+  standing there. That has the count of all the throws that would land there, or reads `??` if their
+  counts differ. No other tile shows a count.
 - The sentence about soup in the air is made with the marker's count. Its directions, and the
   sentences that preview a throw, are only tested.
 
@@ -73,7 +85,11 @@ These hold on any floor plan, for every call that returns. They don't rule out a
   the last customer, in the palace that its seed always makes. If a move can't be made, the refusal
   has the number of the first such move.
 - The route of any finished game is accepted, with the same moves and spills, and a challenge reads
-  back as the seed and the route that it was written from.
+  back as the seed, the route and the name that it was written from.
+- A signed challenge is accepted exactly when it would be unsigned, with the same palace, the same
+  score to beat and the same route for the ghost.
+- You start unsigned. `name` changes your name and nothing else, and no other command changes it, not
+  even `new` with a signed challenge.
 
 **The ghost** (src/games.stet, src/commands.stet, src/picture.stet)
 - While it's shown and you haven't finished, it's where its route was after your number of moves,
@@ -106,6 +122,8 @@ routes before each palace is shown, and the program stops if either is rejected.
   color too.
 - Which challenges count as misspelled, that the ending prints the challenge of the run just played,
   and the sentences about your friend and the ghost.
+- That your ending is signed with your own name, that a signed challenge is refused in the same words
+  as an unsigned one, and that it survives being printed and pasted. test/run.sh uses a real shell.
 - That the map shows the ghost where it is, over splatter and the soup's path, and never over you or
   your soup.
 - Reading what you type, spelling the rival's route, the rest of the map and the words, including
