@@ -69,7 +69,7 @@ None.
   my ending never has my friend's in its place.
 - A name is any text, with its capitals and without the spaces around it. Control characters are
   shown as `?` and invisible ones are dropped, so `name` with only invisible ones unsigns. Sentences
-  show a run of spaces as one.
+  show a run of spaces as one, and so too any tabs or line breaks in a friend's name.
 - What an ending prints after "soup" can be pasted into a shell or after `new`. So a name may be
   several words in either place, and the challenge is put in single quotes if a shell would misread
   the name, as with O'Brien, or if one of its words looks like an option.

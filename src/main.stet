@@ -40,7 +40,9 @@ fn print(lines: [Line]) {
 
 fn main() -> u8 {
   start = seed_or_challenge() catch e { return cli.report(e) }
-  var game = commands.start_game(start, fresh_number()) catch reason {
+
+  // Unlike a typed line, an argument can have a line break, which would split a name's sentences.
+  var game = commands.start_game(start.replace("\n", " "), fresh_number()) catch reason {
     return cli.report(cli.invalid("soup", "{reason}"))
   }
 

@@ -66,7 +66,11 @@ const challenge = "snack-1:3367781123321211545884344478851"
 
 test "a name on the command line is shown, but can't control the terminal" with scenarios {
   with_tool(() => {
-    for (name, shown) in [("Noodle", "Noodle"), ("\u{1b}[2JNoodle\u{7}", "?[2JNoodle?")] {
+    for (name, shown) in [
+      ("Noodle", "Noodle"),
+      ("Al\nDente", "Al Dente"),
+      ("\u{1b}[2JNoodle\u{7}", "?[2JNoodle?"),
+    ] {
       expect run_command("'{challenge}:{name}'").stdout
         .contains("\n{shown} took 31 moves, with 0 spills.\n{shown}'s ghost is on your tile,")
     }
