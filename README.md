@@ -66,10 +66,11 @@ These hold on any floor plan, for every call that returns. They don't rule out a
 - Whatever you do, the marker stays put and counts down by one a move, and the soup lands on it when
   the count runs out. You catch it exactly when you're there, on open floor.
 - Each command but `name` that changes the game answers with a map that has the marker and its count
-  on that tile. Every throw that's one step away has a preview on its landing tile, unless you're
-  standing there. That has the count of all the throws that would land there, or reads `??` if their
-  counts differ. No other tile shows a count.
-- The sentence about soup in the air is made with the marker's count. Its directions, and the
+  on the tile where the soup will land.
+- On that map, every throw that's one step away has a preview on its landing tile, unless you're
+  standing there. `?4` means that it would land in 4 moves, and `??` that throws would land there at
+  different times. No other tile shows a countdown.
+- The sentence about soup in the air has the same count as the marker. Its directions, and the
   sentences that preview a throw, are only tested.
 
 **The score** (src/games.stet, src/commands.stet)
@@ -78,18 +79,23 @@ These hold on any floor plan, for every call that returns. They don't rule out a
   spill or the end of the game. `undo` takes back just the last line that made a move.
 - `hint`, `rival` and `help` change nothing, and only `new` changes the palace, the rival or the
   challenge.
-- You win exactly when you've finished in fewer moves than the rival, and tie in as many.
+- You win exactly when you've finished in fewer moves than the rival. The same number is a tie.
 
 **Challenges** (src/challenges.stet, src/routes.stet, src/games.stet, src/commands.stet)
 - A challenge that's spelled properly is accepted exactly when its route is legal and ends by serving
-  the last customer, in the palace that its seed always makes. If a move can't be made, the refusal
-  has the number of the first such move.
-- The route of any finished game is accepted, with the same moves and spills, and a challenge reads
-  back as the seed, the route and the name that it was written from.
+  the last customer, in the palace that its seed always makes. If any move can't be made, the replay
+  finds the first one.
+- The route of any finished game is accepted in the palace where it was played, with the same moves
+  and spills.
+- Writing a seed, a route and a name as SEED:ROUTE:NAME, and reading that back, changes none of them.
 - A signed challenge is accepted exactly when it would be unsigned, with the same palace, the same
   score to beat and the same route for the ghost.
 - You start unsigned. `name` changes your name and nothing else, and no other command changes it, not
   even `new` with a signed challenge.
+
+Getting a challenge from your ending into your friend's game is only tested. That covers printing it
+with your own seed, route and name, pasting it, and that the command line and `new` then start that
+game or give the right refusal.
 
 **The ghost** (src/games.stet, src/commands.stet, src/picture.stet)
 - While it's shown and you haven't finished, it's where its route was after your number of moves,
@@ -98,14 +104,15 @@ These hold on any floor plan, for every call that returns. They don't rule out a
   moves, the marker and the score holds with a ghost too.
 
 **The rival** (src/races.stet)
-- The referee accepts exactly the routes that are legal from the kitchen, spill nothing and end by
-  serving the last customer.
-- Every race has two of those, the rival's and a shorter one. Making the rival's moves ties, and
-  making the shorter one's wins.
+- The game has a referee, which replays a palace's two routes: the rival's, and the "perfect service"
+  that your ending compares you with. It accepts them exactly when the perfect service is shorter,
+  and both are legal from the kitchen, spill nothing and end by serving the last customer.
+- If you make the rival's moves you tie, and if you make those of the perfect service you win.
 
 ## What's checked at run time
-The builder and the solver aren't proved. So that last rule holds because the referee replays both
-routes before each palace is shown, and the program stops if either is rejected.
+The rival's score comes from a legal route, and every palace can be finished in fewer moves, without a
+spill. The code that builds palaces and finds routes isn't proved. So the referee checks each palace
+before it's shown, and the program stops if either route is rejected.
 
 ## What's only tested
 - That a seed finds a palace. The builder tries until one passes, which took at most 4 seconds in a
@@ -120,10 +127,11 @@ routes before each palace is shown, and the program stops if either is rejected.
   src/dead_ends.tests tries each move from every state of many small palaces, alone and in a line.
 - That splatter leaves the kitchen, trampolines, hatches, gargoyles and customers as they were, in
   color too.
-- Which challenges count as misspelled, that the ending prints the challenge of the run just played,
-  and the sentences about your friend and the ghost.
-- That your ending is signed with your own name, that a signed challenge is refused in the same words
-  as an unsigned one, and that it survives being printed and pasted. test/run.sh uses a real shell.
+- That a seed by itself starts the same palace as a challenge with that seed.
+- Which challenges count as misspelled, and that a signed one is refused in the same words as an
+  unsigned one.
+- How a name is tidied and quoted, and the sentences about your friend and the ghost. test/run.sh
+  pastes signed challenges into a real shell.
 - That the map shows the ghost where it is, over splatter and the soup's path, and never over you or
   your soup.
 - Reading what you type, spelling the rival's route, the rest of the map and the words, including
