@@ -137,6 +137,10 @@ pub fn answer(edit game: Game, command: Command, fresh_number: Size) -> List<Lin
   claim if command is :restart { game.route.is_empty() }
   claim if command is :new(_) { game == old game or game.route.is_empty() }
 
+  // No slip loses a game. `name` and `ghost` are put right by typing them again, and undo gives back
+  // just the game that any other line changed.
+  claim if game != old game and command is not :undo | :name(_) | :ghost { undone(game) == old game }
+
   // Whenever more than their name changes, the player is shown the map as it now stands.
   claim if game != old game and command is not :name(_) {
     screen.starts_with_map(result, game, picture.possible_throws(game.race.palace, game.courier()))

@@ -2,6 +2,7 @@
 import extra/tui
 import ./commands
 import ./games { Game }
+import ./samples { small_challenge }
 
 // The best route in snack-1, as it's typed and as a challenge.
 const best_moves = "ssASSDwwassawawwWdWDDdsdddSDDWw"
@@ -72,4 +73,51 @@ test "splatter comes back, and a ghost that I showed afterward doesn't stay" {
 
   for line in ["restart", "ghost", "new snack-", "new snack-:33"] { _ = type_in(edit game, line) }
   expect type_in(edit game, "undo") == expected
+}
+
+table Typed | text: Str {
+  wait      | "."
+  spill     | "d...."
+  finish    | "adsDDwd"
+  restart   | "restart"
+  seed      | "new snack-1"
+  challenge | "new snack-1:3367781123321211545884344478851:Peas"
+  refused   | "new a_b"
+  ghost     | "ghost"
+  name      | "name Leek"
+  unsign    | "name"
+  undo      | "undo"
+}
+
+type Session = List<Typed> where it.size <= 12
+
+// The model keeps a copy of the game from before each line that can be taken back.
+test "undo retraces any session, through all its games, and leaves my name alone" (
+  session: Session,
+) {
+  set_time_limit(120s)
+  var game = small_challenge(".adsDDwd"), past = List<(Typed, Game)>()
+  for typed in session + List.filled(session.size + 1, Typed.undo) {
+    before = game
+    answer = type_in(edit game, typed.text)
+    match typed {
+      :wait | :spill | :finish => if game.moves() > before.moves() { past.push((typed, before)) }
+      :restart => if before.moves() > 0 { past.push((typed, before)) }
+      :seed | :challenge => past.push((typed, before))
+      :refused | :ghost | :name | :unsign => {}
+      :undo => if past.pop() is some((line, earlier)) {
+        var expected = earlier
+        expected.sign(before.signature)
+
+        // Within one game, the ghost stays as it's been switched.
+        if line is :wait | :spill | :finish and expected.is_ghost_shown != before.is_ghost_shown {
+          expected.switch_ghost()
+        }
+
+        expect game == expected and answer == undo_answer(expected)
+      } else {
+        expect game == before and answer == [nothing]
+      }
+    }
+  }
 }
