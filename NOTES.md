@@ -24,6 +24,8 @@ None.
     never hides a count or a landmark.
 14. A name changes no palace, no score and no ghost's route.
 15. An unsigned challenge is printed as just SEED:ROUTE, and is played against "your friend".
+16. `undo` straight after a `restart` or `new` that changed my game gives me back just the game that
+    I had.
 
 ## Other rules that a player would notice
 - Soup flies one tile a move, starting with the move after the throw. The courier moves first, and
@@ -47,6 +49,10 @@ None.
 - A refused move is free. A refusal, a spill or the last customer drops the rest of the line. A line
   with a character that isn't a move makes no move at all.
 - `undo` takes back a whole line. Hints and undoing don't affect the score.
+- With no line left, `undo` takes back the `restart` or `new` that began the game, however far back.
+  The earlier game returns as I left it, ghost and all, but with the name that I have now. A refused
+  `new`, or a `restart` at 0 moves, leaves nothing to take back. Any other `new` does, even if it
+  starts the same game again.
 - A catch, or a step off a trampoline with soup, can leave no way to finish without a spill. The game
   says so once, after the news of that line, even if the soup is in the air again. A line that ends
   in a spill gets no warning. Nor does a bad throw or a bad chase, begun where there was a way on.
@@ -81,6 +87,6 @@ None.
 - The ghost is drawn only on plain floor, over the soup's path and splatter, and under me, my soup,
   the marker and previews. Its bowl reads as empty while its soup is flying or spilled. It leaves the
   map on its last move. Its line above "Moves" is there unless it's hidden or I've finished.
-- `undo` and `restart` keep the challenge, and whether the ghost is shown. A `new` that succeeds
-  starts both afresh, and one that's refused changes nothing.
+- `restart`, and `undo` within a game, keep the challenge and whether the ghost is shown. A `new` that
+  succeeds starts both afresh, and one that's refused changes nothing.
 - The end of input quits, with exit code 0. Nothing is saved.

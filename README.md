@@ -20,6 +20,9 @@ You're `_@_`, and the soup, `~o~`, lands on the `X` in 3 moves. `Dds` takes you 
 and catches it. `help` has the map's key, and there are also `hint`, `rival`, `ghost`, `undo`,
 `restart`, `new`, `name` and `quit`. The map is in color on a terminal, unless NO_COLOR is set.
 
+`undo` takes back your last line of moves. Once there's none, it takes back the `restart` or `new` that
+began the game, and you have the earlier one as you left it.
+
 ## Challenges and ghosts
 Every ending prints a challenge: the seed, a colon, and a digit for each move that you made and
 didn't take back. 1 to 9 stand for `w a s d W A S D .`. It goes wherever a seed does, on the command
@@ -77,8 +80,11 @@ These hold on any floor plan, for every call that returns. They don't rule out a
 - Through any play, undo and restart, your game is a route of legal moves from the kitchen, and your
   score is its length. A move that you typed is only dropped once the line has reached a refusal, a
   spill or the end of the game. `undo` takes back just the last line that made a move.
-- `hint`, `rival` and `help` change nothing, and only `new` changes the palace, the rival or the
-  challenge.
+- If the game has no such line, `undo` returns to the game before it, if there was one, with the name
+  that you have now. Straight after any moves, `restart` or `new` that changed your game, it gives
+  back exactly the game that you had.
+- `hint`, `rival` and `help` change nothing. Only `new`, or an `undo` that returns to an earlier game,
+  changes the palace, the rival or the challenge.
 - You win exactly when you've finished in fewer moves than the rival. The same number is a tie.
 
 **Challenges** (src/challenges.stet, src/routes.stet, src/games.stet, src/commands.stet)
@@ -99,7 +105,8 @@ game or give the right refusal.
 
 **The ghost** (src/games.stet, src/commands.stet, src/picture.stet)
 - While it's shown and you haven't finished, it's where its route was after your number of moves,
-  until that route's last move. `ghost` costs no move, and only that and `new` show or hide it.
+  until that route's last move. `ghost` costs no move, and only that, `new` and an `undo` that returns
+  to an earlier game show or hide it.
 - Drawing it changes no tile but its own, and only if that's plain floor. All that's said above of
   moves, the marker and the score holds with a ghost too.
 

@@ -104,18 +104,22 @@ pub proof fn name_changes_no_race(challenge: challenges.Challenge) {
 
 // `fresh_number` names the next palace, if the player asks for one and gives no name.
 pub fn answer(edit game: Game, command: Command, fresh_number: Size) -> List<Line> {
-  // Asking costs nothing, and only `new` changes the palace, the rival or the challenge.
+  spec changes_game = command is :new(_)
+    or (command is :undo and (old game).moves() == 0 and old game.previous is not none)
+
+  // Asking costs nothing. Only `new`, or an undo that returns to an earlier game, changes the
+  // palace, the rival or the challenge.
   claim if command is :hint | :rival | :help | :quit | :unknown { game == old game }
-  claim if command is not :new(_) {
+  claim if not changes_game {
     game.race == old game.race and game.friend == old game.friend
   }
 
-  // `ghost` costs no move, and nothing else but `new` shows or hides the ghost.
+  // `ghost` costs no move, and nothing else shows or hides the ghost within one game.
   claim if command is :ghost {
     game.route == old game.route and game.turns == old game.turns
   }
 
-  claim if command is not :new(_) {
+  claim if not changes_game {
     (game.is_ghost_shown != old game.is_ghost_shown) == (command is :ghost)
   }
 
@@ -133,13 +137,15 @@ pub fn answer(edit game: Game, command: Command, fresh_number: Size) -> List<Lin
     (old game.route).is_prefix_of(game.route) and game.route.is_prefix_of(old game.route + line)
   }
 
-  claim if command is :undo { game.route.is_prefix_of(old game.route) }
+  claim if command is :undo and not changes_game { game.route.is_prefix_of(old game.route) }
   claim if command is :restart { game.route.is_empty() }
   claim if command is :new(_) { game == old game or game.route.is_empty() }
 
-  // No slip loses a game. `name` and `ghost` are put right by typing them again, and undo gives back
-  // just the game that any other line changed.
-  claim if game != old game and command is not :undo | :name(_) | :ghost { undone(game) == old game }
+  // No slip loses a game. `name` and `ghost` are put right by typing them again, and undo gives
+  // back just the game that any other line changed.
+  claim if game != old game and command is not :undo | :name(_) | :ghost {
+    undone(game) == old game
+  }
 
   // Whenever more than their name changes, the player is shown the map as it now stands.
   claim if game != old game and command is not :name(_) {
@@ -174,12 +180,11 @@ pub fn answer(edit game: Game, command: Command, fresh_number: Size) -> List<Lin
       screen.board(game, narrator.ticket(game))
     }
     :new(text) => {
-      name = game.signature
-      game = start_game(text else game.race.seed.course.name, fresh_number) catch reason {
+      next = start_game(text else game.race.seed.course.name, fresh_number) catch reason {
         return screen.say(["Sorry, {reason}."])
       }
 
-      game.sign(name)
+      game.switch_to(next)
       screen.board(game, narrator.ticket(game))
     }
     :name(name) => {

@@ -110,13 +110,16 @@ test "a session leaves the same game as just the lines that weren't taken back" 
     after = type_in(edit game, "")
     match typed {
       :undo => _ = kept.pop()
-      :restart => kept.clear()
+      :restart => if not before.status().starts_with("0 ") { kept.push(typed.text) }
       :hint | :rival | :typo => {}
       :west | :east | :chase | :waits | :wall => if after != before { kept.push(typed.text) }
     }
 
     var plain = small_game()
-    for line in kept { _ = type_in(edit plain, line) }
+    for line in kept.split_where(line => line == "restart").last() else [] {
+      _ = type_in(edit plain, line)
+    }
+
     expect after == type_in(edit plain, "")
   }
 }
@@ -241,11 +244,17 @@ test "help gives the map's whole key, and says how a loop ends" {
   expect lines.join("\n").contains("\n\n{key}\n\n")
 }
 
+// Whether two games are the same, apart from the games that came before them.
+fn Game.is_like(self, other: Game) -> Bool {
+  (@race, @menu, @friend, @signature, @is_ghost_shown, @route)
+    == (other.race, other.menu, other.friend, other.signature, other.is_ghost_shown, other.route)
+}
+
 test "new SEED gives a friend's game, whatever was played before" {
   var game = small_game()
   _ = type_in(edit game, "ad")
   _ = type_in(edit game, "new Snack-3")
-  expect game == Game.new(races.generate(Seed { course: :snack, name: "3" }))
+  expect game.is_like(snack("3"))
 }
 
 test "an ending's challenge leaves out moves that were refused, dropped or taken back" {
@@ -265,9 +274,9 @@ test "a challenge has its seed's palace, menu and rival, and undo and restart ke
 
   fresh = game
   for line in ["w", "undo", "w", "restart"] { _ = type_in(edit game, line) }
-  expect game == fresh
+  expect game.is_like(fresh)
   _ = type_in(edit game, "new")
-  expect game == snack("0")
+  expect game.is_like(snack("0"))
 }
 
 test "a refused challenge gives the first reason that applies, and changes nothing" {
@@ -327,7 +336,7 @@ test "ghost answers as an empty line would, and a second one switches it back" {
   expect game == before
 }
 
-test "undo takes the ghost back, and only ghost or a new game shows or hides it" {
+test "undo takes the ghost back, and only ghost or another game shows or hides it" {
   var game = small_game()
   for (line, place) in [
     ("", "hidden"),
@@ -344,6 +353,8 @@ test "undo takes the ghost back, and only ghost or a new game shows or hides it"
     ("ghost", "on your tile"),
     ("...", "2 west and 1 north of you"),
     ("restart", "on your tile"),
+    ("ghost", "hidden"),
+    ("undo", "2 west and 1 north of you"),
   ] {
     expect (type_in(edit game, line).sentence("ghost is ") else "hidden").cut(',').0 == place
   }

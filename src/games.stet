@@ -1,4 +1,4 @@
-// One attempt at a race: the moves made so far, and the score.
+// One attempt at a race: the moves made so far, the score, and the way back.
 import ./challenges { Signature }
 import ./courier { Courier, Event, Move, Refusal, Turn }
 import ./menu { Menu }
@@ -15,6 +15,7 @@ pub type Game {
   pub readonly route: List<Move> = [],  // the moves made, and not taken back
   pub readonly turns: List<Turn> = [],
   line_starts: List<Size> = [],  // how many turns came before each line that made a move
+  pub readonly previous: Frozen<Game>? = none,  // as it was left, by `restart` or `new`
 }
   // There's one turn for each move, and it's what the rules make of the moves so far.
   claim @turns.size == @route.size
@@ -94,7 +95,7 @@ pub fn Game.splats(self) -> List<Point> {
 pub fn Game.play(edit self, line: [Move]) -> Report {
   claim @race == old @race and @menu == old @menu
   claim @friend == old @friend and @is_ghost_shown == old @is_ghost_shown
-  claim @signature == old @signature
+  claim @signature == old @signature and @previous == old @previous
 
   // Each move that's reported is counted once, and no other is.
   claim result.events.size + result.skipped == line.size
@@ -137,18 +138,26 @@ pub fn Game.play(edit self, line: [Move]) -> Report {
   Report { skipped: line.size - events.size, events, refusal: none }
 }
 
-// Takes back the last line of moves. Returns false if there's none.
+// Takes back the last line of moves, or else the `restart` or `new` that began this game. Returns
+// false if there's neither.
 pub fn Game.undo(edit self) -> Bool {
-  claim @race == old @race and @menu == old @menu
-  claim @friend == old @friend and @is_ghost_shown == old @is_ghost_shown
-  claim @signature == old @signature
-  claim result == (old @moves() > 0)
-  claim @route == (old @route)[..(old @line_starts).last() else 0]
-  claim @line_starts == (old @line_starts)[..max(old @line_starts.size - 1, 0)]
+  claim result == (old @moves() > 0 or old @previous is not none)
+  claim if old @moves() == 0 and old @previous is some(previous) {
+    self == Game { ..previous.value, signature: old @signature }
+  } else {
+    self == Game { ..old self, route: @route, turns: @turns, line_starts: @line_starts }
+      and @route == (old @route)[..(old @line_starts).last() else 0]
+      and @line_starts == (old @line_starts)[..max(old @line_starts.size - 1, 0)]
+  }
 
-  start = @line_starts.pop() else return false
-  @route.truncate(start)
-  @turns.truncate(start)
+  if @line_starts.pop() is some(start) {
+    @route.truncate(start)
+    @turns.truncate(start)
+  } else {
+    previous = @previous.take() else return false
+    self = Game { ..previous.into_owned(), signature: @signature }
+  }
+
   true
 }
 
@@ -156,10 +165,20 @@ pub fn Game.restart(edit self) {
   claim @race == old @race and @menu == old @menu and @route.is_empty()
   claim @friend == old @friend and @is_ghost_shown == old @is_ghost_shown
   claim @signature == old @signature
+  claim if old @moves() == 0 { self == old self } else { @previous?.value == old self }
 
-  @route.clear()
-  @turns.clear()
-  @line_starts.clear()
+  if @moves() > 0 {
+    @switch_to(Game { ..self, route: [], turns: [], line_starts: [] })
+  }
+}
+
+// Leaves this game for another, from which undo leads back. The player keeps their name.
+pub fn Game.switch_to(edit self, take next: Game) {
+  claim self == Game { ..next, signature: old @signature, previous: Frozen.of(old self) }
+
+  left = replace(edit self, next)
+  @signature = left.signature
+  @previous = Frozen.of(left)
 }
 
 // Returns none until everyone has been served.

@@ -53,11 +53,15 @@ test "undo takes back a whole line, with its splat, and passes over lines that m
   expect not game.undo()
 }
 
-test "restart goes back to the kitchen, with nothing to undo" (lines: List<List<Move>>) {
+test "restart goes back to the kitchen, and keeps a game that had a move" (
+  lines: List<List<Move>>,
+) {
   var game = small_game()
   for line in lines { _ = game.play(line) }
+  before = game
   game.restart()
-  expect game == small_game()
+  expect game
+    == Game { ..small_game(), previous: if before.moves() > 0 { Frozen.of(before) } else { none } }
 }
 
 expect can_be_tied_and_won(small_game().race)

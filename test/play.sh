@@ -33,10 +33,10 @@ for seed in snack-2 lunch-4821 banquet-7; do
   echo "new ${line##* }" >&3
   read_until "Your friend took ${#digits} moves, with 0 spills."
 
-  # The rival's route, typed back in, ties with no spill.
-  printf 'restart\nrival\nundo\n' >&3
+  # The rival's route, typed back in, ties with no spill. The answer to a typo marks its end.
+  printf 'restart\nrival\nx\n' >&3
   read_until "The rival's *"
-  while read -r line <&4 && [ "$line" != "There's nothing to undo." ]; do echo "$line" >&3; done
+  while read -r line <&4 && [ "${line%%.*}" != "I didn't catch that" ]; do echo "$line" >&3; done
   read_until 'A dead heat.*'
   read_until 'You took * with 0 spills.*'
   read_until 'Your friend beat you by * moves.'

@@ -13,6 +13,13 @@ grep -q '^Moves 2 ' out
 { yes . | head -n 1000; head -c 1000000 /dev/zero | tr '\0' .; } | "$PROGRAM" banquet-7 > out
 grep -q '^Moves 1001000 ' out
 
+# A long chain of games, taken back all the way, and one that's left behind at the end.
+restarts() { yes '.
+restart' | head -n $((2 * $1)); }
+{ restarts 5000; yes undo | head -n 10001; restarts 5000; } | "$PROGRAM" snack-1 > out
+test "$(grep -c '^That never happened' out)" -eq 10000
+test "$(grep -c "^There's nothing to undo" out)" -eq 1
+
 # Repeats a character.
 repeat() { head -c "$2" /dev/zero | tr '\0' "$1"; }
 
