@@ -1,4 +1,5 @@
 // These tests run the real main on a simulated machine.
+import extra/tui
 import server/scenarios { run_command, start_command }
 import ./games { Game }
 import ./races
@@ -154,5 +155,29 @@ test "help and --help explain challenges" with scenarios {
     expect run_command("snack-1", input: "help\n").stdout.contains(commands_key)
     expect run_command("--help").stdout.contains("Every ending prints a challenge, SEED:ROUTE,")
     expect run_command("--help").stdout.contains("To sign yours, type name")
+  })
+}
+
+// Returns each tile of each map that the game printed, with the style that a terminal gives it.
+fn tiles_printed(term: Str, typed: [Str]) -> List<tui.Run> {
+  played =
+    run_command("TERM={term} snack-1", input: typed.join("\n") + "\nquit\n", has_terminal: true)
+  var tiles = List<tui.Run>(), style = tui.Style {}
+  for piece in played.stdout.split_text("\u{1b}[") {
+    (codes, some(text)) = piece.cut('m') else continue
+    style = style.after_codes(codes)
+    if style.background is :usual { continue }
+    for start in 0..text.size by 3 { tiles.push(tui.Run { text: text[start..start + 3], style }) }
+  }
+
+  tiles
+}
+
+test "with 16 colors, the marker doesn't look like a hatch" with scenarios {
+  with_tool(() => {
+    tiles = tiles_printed(each("xterm", "linux", "screen"), ["waasd"])
+    marker = tiles.first_where(tile => tile.text == " X5") else panic("there's no marker")
+    hatch = tiles.first_where(tile => tile.text == "[=]") else panic("there's no hatch")
+    expect marker.style.background != hatch.style.background
   })
 }
