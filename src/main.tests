@@ -181,3 +181,41 @@ test "with 16 colors, the marker doesn't look like a hatch" with scenarios {
     expect marker.style.background != hatch.style.background
   })
 }
+
+// Linux's console shows a bright color as the dim one, when it's a background.
+fn dimmed(color: tui.Color) -> tui.Color {
+  dim: [tui.Color; 8] = [:black, :red, :green, :yellow, :blue, :magenta, :cyan, :white]
+  if color is :numbered(code) and code < 16 { dim[code % 8] } else { color }
+}
+
+test "on any terminal, the marker can be read, on a background of its own" with scenarios {
+  typed = ["a", "..", "restart", "sasdwDaWDd", "restart", "waasd", "wDDdsdddSDDWw", "ghost"]
+  with_tool(() => {
+    tiles = tiles_printed(each("xterm", "linux", "screen", "xterm-256color"), typed)
+    for kind in "X2 X5 @1 . ### ~~~ *%* + #+# POT [=] >G< (5) Mog ^_^ ?2 \\@/ _@_".words() {
+      expect tiles.any(tile => tile.text.trim() == kind)
+    }
+
+    // With 16 colors, the soup has the red of a marker where it can't be caught.
+    others = tiles.filter(tile => not is_marker(tile) and tile.text != "~o~")
+    for marker in tiles.filter(tile => is_marker(tile)) {
+      ground = dimmed(marker.style.background)
+      expect dimmed(marker.style.color) != ground
+      lookalike = others.first_where(tile => dimmed(tile.style.background) == ground)
+      expect lookalike?.text is none
+    }
+  })
+}
+
+fn is_marker(tile: tui.Run) -> Bool { tile.text.trim().bytes is ['X' | '@', '0'..='9', ..] }
+
+test "a marker's colors say whether the soup can be caught, and are gold with 256" with scenarios {
+  with_tool(() => {
+    term = each("xterm", "xterm-256color")
+    [doomed, catchable] = tiles_printed(term, ["a", "undo", "waasd"])
+        .filter(tile => is_marker(tile))
+      else panic("each throw has a marker")
+    expect dimmed(doomed.style.background) != dimmed(catchable.style.background)
+    if term == "xterm-256color" { expect catchable.style.background == :numbered(226) }
+  })
+}
