@@ -36,6 +36,8 @@ None.
 - Where throws from the courier's tile would land together, the preview has their count if they agree
   on it, and reads `??` if they don't. The courier hides a preview on their own tile. The lines below
   the map give every throw.
+- The marker has a background that no floor, wall, sea, landmark or preview has. It's gold, or black
+  under yellow text with 16 colors, and red where the soup can't be caught.
 - Soup that would leave the map falls in the sea at its rim.
 - Splatter shows only on floor, wall and sea. The kitchen, trampolines, hatches, gargoyles and
   customers keep their text and their colors.

@@ -134,6 +134,7 @@ before it's shown, and the program stops if either route is rejected.
   src/dead_ends.tests tries each move from every state of many small palaces, alone and in a line.
 - That splatter leaves the kitchen, trampolines, hatches, gargoyles and customers as they were, in
   color too.
+- That the marker has a background of its own, with 16 colors and with 256.
 - That a seed by itself starts the same palace as a challenge with that seed.
 - Which challenges count as misspelled, and that a signed one is refused in the same words as an
   unsigned one.

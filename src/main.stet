@@ -6,6 +6,7 @@ import extra/tui
 import ./challenges
 import ./commands
 import ./narrator
+import ./picture
 import ./screen { Line }
 
 // Bounce soup over the walls of a sunken palace, and get your bowl underneath before it lands.
@@ -35,7 +36,10 @@ fn fresh_number() -> Size { Random.below(100_000) }
 
 fn print(lines: [Line]) {
   palette = terminal.palette(:output)
-  for line in lines { Console.print(tui.format_runs(line, palette)) }
+  for line in lines {
+    runs = if palette is :ansi16 { line.map(run => picture.for_16_colors(run)) } else { line }
+    Console.print(tui.format_runs(runs, palette))
+  }
 }
 
 fn main() -> u8 {

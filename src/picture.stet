@@ -43,6 +43,13 @@ fn cell(text: Str, ink: Paint, ground: Paint) -> Run {
   }
 }
 
+// With 16 colors, the marker's gold would come out as the yellow of a hatch and of half the floor.
+// So there it's gold on black, which no other tile has even where bright backgrounds are shown dim.
+pub fn for_16_colors(run: Run) -> Run {
+  is_marker = run.style.background == :numbered(Paint.gold.code)
+  if is_marker { cell(run.text, :gold, :ink) } else { run }
+}
+
 // How a count reads on the map, as in " X4" or "X12".
 spec fn label(symbol: u8, count: Int) -> [u8] {
   ([symbol] + signed_decimal(count)).pad_start(3, ' ')
