@@ -51,3 +51,15 @@ done
 # A name of a million letters.
 echo "new $(signed_by "$(repeat N 1000000)")" | "$PROGRAM" snack-2 > out
 test "$(grep "^N*'s$" out | wc -c)" -eq 1000003
+
+# A real terminal cuts each of these lines short. None of them may change the game.
+{
+  echo waasd
+  echo "new snack-1:$(repeat 9 5000)3367781123321211545884344478851"
+  echo "new snack-1:$(repeat 9 4048)3367781123321211545884344478851:Noodle"
+  repeat . 5000
+  printf '\n\nquit\n'
+} | timeout 50 script -E never -qec '"$PROGRAM" snack-1' /dev/null > out
+refusal='Sorry, that line is too long. Give a long challenge on the command line.'
+test "$(grep -cF "$refusal" out)" -eq 3
+test "$(grep -o 'Moves [0-9]*' out | tr '\n' ' ')" = 'Moves 0 Moves 5 Moves 5 '
