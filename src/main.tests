@@ -219,3 +219,30 @@ test "a marker's colors say whether the soup can be caught, and are gold with 25
     if term == "xterm-256color" { expect catchable.style.background == :numbered(226) }
   })
 }
+
+const too_long = "Sorry, that line is too long. Give a long challenge on the command line.\n"
+
+// The empty line after it shows the game, and the ending shows my name.
+fn session_with(line: Str, has_terminal: Bool) -> Text {
+  typed = "{line}\n\nrestart\nssASSDwwassawawwWdWDDdsdddSDDWw\nquit\n"
+  run_command("snack-1", input: typed, has_terminal: has_terminal).stdout
+}
+
+// The limit counts bytes, even those of a byte-order mark, which isn't part of the command.
+test "a line of any kind is refused exactly when it's 4,095 bytes or more, on a terminal"
+    with scenarios {
+  set_time_limit(120s)
+  command = each("", "w", "\u{feff}w", "name Zoë", "new {challenge}:Zoë", "quit", "what")
+  with_tool(() => {
+    padded = command + " ".repeat(5000 - command.size)
+    expect session_with(padded, has_terminal: false) == session_with(command, has_terminal: false)
+    expect session_with(padded[..4094], has_terminal: true)
+      == session_with(command, has_terminal: true)
+
+    refused = session_with("what", has_terminal: true)
+      .replace("I didn't catch that. Move with w a s d, or type help.\n", too_long)
+    for size in [4095, 4096, 5000] {
+      expect session_with(padded[..size], has_terminal: true) == refused
+    }
+  })
+}
