@@ -26,6 +26,7 @@ None.
 15. An unsigned challenge is printed as just SEED:ROUTE, and is played against "your friend".
 16. `undo` straight after a `restart` or `new` that changed my game gives me back just the game that
     I had.
+17. A line that a terminal cut short never changes my game.
 
 ## Other rules that a player would notice
 - Soup flies one tile a move, starting with the move after the throw. The courier moves first, and
@@ -91,4 +92,6 @@ None.
   map on its last move. Its line above "Moves" is there unless it's hidden or I've finished.
 - `restart`, and `undo` within a game, keep the challenge and whether the ghost is shown. A `new` that
   succeeds starts both afresh, and one that's refused changes nothing.
+- When input is a terminal, a line of 4,095 bytes or more is refused, whatever it holds. That counts
+  all that comes before its line feed. Piped lines have no limit.
 - The end of input quits, with exit code 0. Nothing is saved.

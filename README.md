@@ -26,13 +26,20 @@ began the game, and you have the earlier one as you left it.
 ## Challenges and ghosts
 Every ending prints a challenge: the seed, a colon, and a digit for each move that you made and
 didn't take back. 1 to 9 stand for `w a s d W A S D .`. It goes wherever a seed does, on the command
-line or after `new`, which also takes one that's too long for your system's command line:
+line or after `new`:
 
     out/soup snack-1:3367781123321211545884344478851
 
 Its route is replayed from the kitchen, and may spill. It's refused unless every move can be made and
 the last one serves the last customer. So a challenge shows that a route is legal, but not who found
 it or with what help. Your ending says who took fewer moves.
+
+A terminal cuts long lines short, so there the game refuses any line of 4,095 bytes or more. Give a
+long challenge on the command line. If it's too long even for that, about 130,000 moves on Linux, save
+it in a file and pipe it in. Piped lines have no limit, so nothing then warns you if the terminal cuts
+one of your own:
+
+    { echo "new $(cat challenge.txt)"; cat; } | out/soup
 
 Your friend's ghost makes a move for each of yours. It reads `\&/` with soup and `_&_` without, and
 is only drawn on plain floor, but a line below the map says where it is. `ghost` hides or shows it.
@@ -135,6 +142,7 @@ before it's shown, and the program stops if either route is rejected.
 - That splatter leaves the kitchen, trampolines, hatches, gargoyles and customers as they were, in
   color too.
 - That the marker has a background of its own, with 16 colors and with 256.
+- That a line which is too long for a terminal is refused. test/run.sh types some at a real one.
 - That a seed by itself starts the same palace as a challenge with that seed.
 - Which challenges count as misspelled, and that a signed one is refused in the same words as an
   unsigned one.

@@ -24,6 +24,7 @@ pub type Command =
   | help
   | quit
   | unknown
+  | too_long  // a line that a terminal may have cut short
 
 // No command's name is spelled with only the letters of moves. `quit` has no short form, since q
 // is next to w and a.
@@ -109,7 +110,7 @@ pub fn answer(edit game: Game, command: Command, fresh_number: Size) -> List<Lin
 
   // Asking costs nothing. Only `new`, or an undo that returns to an earlier game, changes the
   // palace, the rival or the challenge.
-  claim if command is :hint | :rival | :help | :quit | :unknown { game == old game }
+  claim if command is :hint | :rival | :help | :quit | :unknown | :too_long { game == old game }
   claim if not changes_game {
     game.race == old game.race and game.friend == old game.friend
   }
@@ -194,6 +195,8 @@ pub fn answer(edit game: Game, command: Command, fresh_number: Size) -> List<Lin
     :help => screen.help()
     :quit => screen.say(["Mind the step. This palace was {game.race.seed.text()}."])
     :unknown => screen.say(["I didn't catch that. Move with w a s d, or type help."])
+    :too_long =>
+      screen.say(["Sorry, that line is too long. Give a long challenge on the command line."])
   }
 }
 

@@ -4,7 +4,7 @@ import io
 import terminal
 import extra/tui
 import ./challenges
-import ./commands
+import ./commands { Command }
 import ./narrator
 import ./picture
 import ./screen { Line }
@@ -34,6 +34,23 @@ fn seed_or_challenge() -> Text {
 // A new palace gets a number that's short enough to tell a friend.
 fn fresh_number() -> Size { Random.below(100_000) }
 
+// Linux's terminal keeps this many bytes of a line, and drops the rest without a word.
+const terminal_line_bytes = 4095
+
+// The end of input quits.
+fn read_command(edit input: io.Reader) -> Command {
+  if not Terminal.is_terminal(:input) {
+    line = input.read_line() else return :quit
+    return commands.parse(line.utf8_lossy())
+  }
+
+  // read_line would drop a byte-order mark or a last CR, which count toward the terminal's limit.
+  mark = if input.position() == 0 { "\u{feff}" } else { "" }
+  line = input.read_until('\n') else return :quit
+  if line.size >= terminal_line_bytes { return :too_long }
+  commands.parse(line.utf8_lossy().trim_prefix(mark))
+}
+
 fn print(lines: [Line]) {
   palette = terminal.palette(:output)
   for line in lines {
@@ -53,8 +70,7 @@ fn main() -> u8 {
   var input = io.stdin()
   print(screen.welcome() + screen.board(game, narrator.ticket(game)))
   loop {
-    line = input.read_line() catch e { return io.report(2, "soup: {e}") }
-    command = if line is some(bytes) { commands.parse(bytes.utf8_lossy()) } else { :quit }
+    command = read_command(edit input) catch e { return io.report(2, "soup: {e}") }
     print(commands.answer(edit game, command, fresh_number()))
     if command is :quit { return 0 }
   }
