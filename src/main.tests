@@ -51,6 +51,7 @@ test "a challenge on the command line is taken up, or refused as a bad seed is" 
       .contains("You may choose your own.\nYour friend took 28 moves, with 1 spill.\n")
     for (text, reason) in [
       ("snack:33", "a challenge is a full seed, a colon and digits from 1 to 9"),
+      ("{challenge}:\u{200b}", "a challenge is a full seed, a colon and digits from 1 to 9"),
       ("snack-1:11", "move 2 of that challenge can't be made"),
       ("snack-1:336778112332121154588434447885", "that challenge leaves a customer waiting"),
       ("snack-1:336778112332121154588434447885:Noodle", "that challenge leaves a customer waiting"),
@@ -70,6 +71,7 @@ test "a name on the command line is shown, but can't control the terminal" with 
     for (name, shown) in [
       ("Noodle", "Noodle"),
       ("Al\nDente", "Al Dente"),
+      ("\u{200b} Noodle\u{a0}", "Noodle"),
       ("\u{1b}[2JNoodle\u{7}", "?[2JNoodle?"),
     ] {
       expect run_command("'{challenge}:{name}'").stdout

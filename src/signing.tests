@@ -118,3 +118,24 @@ test "what can't be printed of a name doesn't spoil my challenge" {
   _ = type_in(edit game, "name {name}")
   expect type_in(edit game, best_moves).has(invitation(challenge))
 }
+
+test "my name loses any kind of space around it, and is blank if that's all there is" {
+  var game = commands.start_game("snack-1", 0)
+  expect type_in(edit game, "name Noodle\u{a0}") == ["Your challenges are now signed Noodle."]
+  expect type_in(edit game, "name \u{3000}") == ["Your challenges are now unsigned."]
+  expect type_in(edit game, "name \u{2003}\u{200b} Mary\u{a0}Ann \u{200b}\u{3000}")
+    == ["Your challenges are now signed Mary\u{a0}Ann."]
+  expect type_in(edit game, best_moves).has(invitation("{best}:Mary\u{a0}Ann"))
+  expect type_in(edit game, "name \u{a0}\u{200b}") == ["Your challenges are now unsigned.", invitation(best)]
+}
+
+test "so does my friend's, and a blank one is misspelled" {
+  var game = commands.start_game("snack-4", 0)
+  for blank in ["\u{200b}", "\u{a0}", " \u{200b}\u{3000} "] {
+    expect type_in(edit game, "new {best}:{blank}")
+      == ["Sorry, a challenge is a full seed, a colon and digits from 1 to 9."]
+  }
+
+  expect type_in(edit game, "new {best}:\u{200b} Noodle\u{a0}").has("Noodle took 31 moves, with 0 spills.")
+  expect type_in(edit game, best_moves).has("You tied with Noodle.")
+}
