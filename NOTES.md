@@ -27,6 +27,7 @@ None.
 16. `undo` straight after a `restart` or `new` that changed my game gives me back just the game that
     I had.
 17. A line that a terminal cut short never changes my game.
+18. Nobody's name is ever shown blank, or with spaces around it.
 
 ## Other rules that a player would notice
 - Soup flies one tile a move, starting with the move after the throw. The courier moves first, and
@@ -76,9 +77,13 @@ None.
 - `name NAME` signs my challenges, and `name` alone unsigns them, which is how I start. It's free and
   shows no map, and after the ending it prints the challenge again. Nothing else changes my name, and
   my ending never has my friend's in its place.
-- A name is any text, with its capitals and without the spaces around it. Control characters are
-  shown as `?` and invisible ones are dropped, so `name` with only invisible ones unsigns. Sentences
-  show a run of spaces as one, and so too any tabs or line breaks in a friend's name.
+- A name is any text, with its capitals. Mine and my friend's alike lose their invisible characters,
+  and then all that Unicode counts as white space at their ends. If nothing's left, the name is blank,
+  and `name` unsigns. Other control characters are shown as `?`. Sentences show a run of spaces as
+  one, and so too any tabs or line breaks in a friend's name.
+- The invisible characters are Unicode's default-ignorable ones, the blank Braille cell, and any accent
+  with nothing to sit on. But joiners, variation selectors and flags' tags stay, since emoji and some
+  scripts need them, unless they begin the name or follow a space or a letter from A to Z.
 - What an ending prints after "soup" can be pasted into a shell or after `new`. So a name may be
   several words in either place, and the challenge is put in single quotes if a shell would misread
   the name, as with O'Brien, or if one of its words looks like an option.

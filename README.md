@@ -54,8 +54,9 @@ you've already finished, either one prints your challenge again. The name follow
 Whoever takes it up reads "Noodle" in place of "your friend". A name doesn't prove who played, since
 anyone can type any name, or edit the one in a challenge.
 
-A name can be several words. If a shell would misread it, as it would O'Brien, the challenge is
-printed in quotes. Paste it as it's printed, on the command line or after `new`.
+A name can be several words, and loses any invisible characters and the spaces around it. If a shell
+would misread it, as it would O'Brien, the challenge is printed in quotes. Paste it as it's printed,
+on the command line or after `new`.
 
 ## What's proved
 These hold on any floor plan, for every call that returns. They don't rule out a crash.
@@ -146,8 +147,8 @@ before it's shown, and the program stops if either route is rejected.
 - That a seed by itself starts the same palace as a challenge with that seed.
 - Which challenges count as misspelled, and that a signed one is refused in the same words as an
   unsigned one.
-- How a name is tidied and quoted, and the sentences about your friend and the ghost. test/run.sh
-  pastes signed challenges into a real shell.
+- How a name is tidied and quoted, that it's never shown blank or with spaces around it, and the
+  sentences about your friend and the ghost. test/run.sh pastes signed challenges into a real shell.
 - That the map shows the ghost where it is, over splatter and the soup's path, and never over you or
   your soup.
 - Reading what you type, spelling the rival's route, the rest of the map and the words, including

@@ -1,6 +1,7 @@
 // A challenge is a seed and the route that finished its palace, written as SEED:DIGITS, or as
 // SEED:DIGITS:NAME if it's signed.
 import ./courier { Courier, Move, Turn }
+import ./names
 import ./palace { Palace }
 import ./routes
 import ./runs
@@ -9,7 +10,10 @@ import ./seeds { Seed }
 pub data Challenge { seed: Seed, route: List<Move>, signature: Signature? = none }
 
 // What a player's friends call them.
-pub type Signature = Text where not it.is_empty() and it == it.trim()
+pub type Signature = Text where not it.is_empty() and it == names.tidy(it)
+
+// Returns none if the name is blank.
+pub fn parse_name(text: Str) -> Signature? { Signature.of(names.tidy(text)) }
 
 // Why a challenge is refused. Moves are counted from 1.
 pub type Flaw = misspelled | impossible_move(Size) | unfinished
@@ -39,7 +43,7 @@ pub fn parse(text: Str) -> Challenge? {
   Challenge {
     seed: try seeds.parse_full(seed),
     route: try routes.from_digits(digits),
-    signature: if ending is some(name) { try Signature.of(name.trim()) } else { none },
+    signature: if ending is some(name) { try parse_name(name) } else { none },
   }
 }
 

@@ -40,7 +40,7 @@ pub fn parse(line: Str) -> Command {
     ["new", first, ..] if challenges.is_signed(first) =>
       :new(pasting.unquote(after_command(line, "new")))
     ["new", seed] => :new(seed)
-    ["name", ..] => :name(Signature.of(pasting.as_printed(after_command(line, "name"))))
+    ["name", ..] => :name(own_name(after_command(line, "name")))
     ["help" | "?"] => :help
     ["quit"] => :quit
     else => :unknown
@@ -49,6 +49,12 @@ pub fn parse(line: Str) -> Command {
 
 // The rest of a line that starts with this command, with its capitals and its inner spaces.
 fn after_command(line: Str, command: Str) -> Str { line.trim()[command.size..].trim() }
+
+// The player's name is kept as their challenges will print it. It's tidied first too, or white
+// space such as a vertical tab would stay at its ends as a ?.
+fn own_name(typed: Str) -> Signature? {
+  challenges.parse_name(pasting.as_printed(try challenges.parse_name(typed)))
+}
 
 pub type BadSeed {}
 
@@ -101,6 +107,9 @@ pub proof fn name_changes_no_race(challenge: challenges.Challenge) {
 
   challenges.reads_back(challenge)
   challenges.reads_back(unsigned)
+  prove challenge.text().has(':') and unsigned.text().has(':')
+  prove challenges.parse(challenge.text()) == challenge
+  prove challenges.parse(unsigned.text()) == unsigned
 }
 
 // `fresh_number` names the next palace, if the player asks for one and gives no name.

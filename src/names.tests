@@ -1,5 +1,4 @@
 // These tests give a name in each way that it can arrive, and read what the game shows of it.
-import unicode
 import extra/tui
 import ./challenges
 import ./commands
@@ -109,4 +108,10 @@ test "no name at all is shown blank, or with spaces around it" (parts: List<(Uns
 test "inside a name, invisible characters are dropped and spaces are shown as one" {
   name = each("Al Dente", "Al \t Dente", "A\u{200d}l \u{200b} Den\u{ad}te")
   expect shown_everywhere(name) == ["Al Dente", "Al Dente", "Al Dente"]
+}
+
+// Signature's rule relies on this, or a name that isn't blank could be taken for one that is.
+test "a tidy name stays as it is" (parts: List<(Unseen, Text)>) {
+  name = tidy(parts.map(((index, text)) => unseen[index] + text).join(""))
+  expect tidy(name) == name
 }

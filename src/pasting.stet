@@ -2,9 +2,8 @@
 import shlex
 import extra/tui
 
-// Returns what printing leaves of a name. An invisible one would leave a colon with nothing after
-// it.
-pub fn as_printed(name: Str) -> Text { tui.format_runs([tui.Run { text: name }], :plain).trim() }
+// Returns what printing leaves of a name, with spaces for a tab and ? for a control character.
+pub fn as_printed(name: Str) -> Text { tui.format_runs([tui.Run { text: name }], :plain) }
 
 // Leaves the challenge as it is, if a shell would pass on its words and none looks like an option.
 pub fn quote(challenge: Str) -> Text {

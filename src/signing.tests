@@ -126,7 +126,8 @@ test "my name loses any kind of space around it, and is blank if that's all ther
   expect type_in(edit game, "name \u{2003}\u{200b} Mary\u{a0}Ann \u{200b}\u{3000}")
     == ["Your challenges are now signed Mary\u{a0}Ann."]
   expect type_in(edit game, best_moves).has(invitation("{best}:Mary\u{a0}Ann"))
-  expect type_in(edit game, "name \u{a0}\u{200b}") == ["Your challenges are now unsigned.", invitation(best)]
+  expect type_in(edit game, "name \u{a0}\u{200b}")
+    == ["Your challenges are now unsigned.", invitation(best)]
 }
 
 test "so does my friend's, and a blank one is misspelled" {
@@ -136,6 +137,7 @@ test "so does my friend's, and a blank one is misspelled" {
       == ["Sorry, a challenge is a full seed, a colon and digits from 1 to 9."]
   }
 
-  expect type_in(edit game, "new {best}:\u{200b} Noodle\u{a0}").has("Noodle took 31 moves, with 0 spills.")
+  expect type_in(edit game, "new {best}:\u{200b} Noodle\u{a0}")
+    .has("Noodle took 31 moves, with 0 spills.")
   expect type_in(edit game, best_moves).has("You tied with Noodle.")
 }
