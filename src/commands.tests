@@ -294,6 +294,9 @@ test "a refused challenge gives the first reason that applies, and changes nothi
     ("snack-1:33677811233212115458843444788519", "move 32 of that challenge can't be made"),
     ("snack-1:336778112332121154588434447885", "that challenge leaves a customer waiting"),
     ("a_b", "a seed is made of letters, digits and dashes"),
+    ("snack-", "a seed needs a name after its size and dash"),
+    ("Banquet-", "a seed needs a name after its size and dash"),
+    ("snack-:33", misspelled),
   ] {
     expect type_in(edit game, "new {text}") == Seen { map: [], words: "Sorry, {reason}." }
     expect game == before

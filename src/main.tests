@@ -45,6 +45,14 @@ test "a seed that can't be shared is refused" with scenarios {
   })
 }
 
+test "a size and a dash is refused for lacking a name" with scenarios {
+  with_tool(() => {
+    refused = run_command(each("snack-", "LUNCH-", "banquet-"))
+    expect refused.exit_code == 2 and refused.stdout == ""
+    expect refused.stderr == "soup: a seed needs a name after its size and dash (see --help)\n"
+  })
+}
+
 test "a challenge on the command line is taken up, or refused as a bad seed is" with scenarios {
   with_tool(() => {
     expect run_command("Snack-4:1222222131883821655821623623").stdout
