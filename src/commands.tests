@@ -393,3 +393,23 @@ test "a ghost that spills and serves changes nothing of mine but its own tile" (
     expect haunted.filter(line => not line[0].text.contains("our friend")) == plain
   }
 }
+
+test "the reason for refusing a seed is true of it" {
+  parts = ["", "snack", "Lunch", "BANQUET", "-", "7", "leek", "_", " ", "é"]
+  for first in parts {
+    for second in parts {
+      for text in parts.map(third => "{first}{second}{third}") {
+        if text.is_empty() or seeds.parse(text, 0) is not none { continue }
+
+        var game = small_game()
+        said = tui.format_runs(answer(edit game, :new(text), 0)[0], :plain)
+        if text.bytes.all(byte => byte.is_letter() or byte.is_digit() or byte == '-') {
+          expect said == "Sorry, a seed needs a name after its size and dash."
+          expect Course.all.any(course => text.lower_ascii() == "{course.name}-")
+        } else {
+          expect said == "Sorry, a seed is made of letters, digits and dashes."
+        }
+      }
+    }
+  }
+}
