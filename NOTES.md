@@ -67,7 +67,8 @@ None.
 - Every palace has a gargoyle and a hatch, its best route has a combination, and no customer can be
   reached without a throw.
 - A seed is SIZE-NAME, in letters, digits and dashes, and capitals make no difference. A name by
-  itself is a lunch. A bad seed on the command line exits with 2.
+  itself is a lunch. A size with just a dash is refused for lacking a name, except in a challenge,
+  which is then misspelled. A bad seed on the command line exits with 2.
 - A challenge is SEED:ROUTE, where the digits 1 to 9 stand for `w a s d W A S D .`. Every ending
   prints one, on a line that's never wrapped. Its route may spill and go on, and only its moves count.
 - An unsigned challenge is one word, as a seed is, and any such word with a colon is a challenge. A

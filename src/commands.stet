@@ -56,12 +56,6 @@ fn own_name(typed: Str) -> Signature? {
   challenges.parse_name(pasting.as_printed(try challenges.parse_name(typed)))
 }
 
-pub type BadSeed {}
-
-pub BadSeed is Shown {
-  fn text(self) -> LogLine { seeds.spelling_rule }
-}
-
 // Starts the game that a seed or a challenge names, for the command line or for `new`.
 pub fn start_game(text: Str, fresh_number: Size) -> Game {
   // A challenge is accepted exactly when its route finishes the palace that its seed always makes.
@@ -87,7 +81,7 @@ pub fn start_game(text: Str, fresh_number: Size) -> Game {
     challenge = challenges.parse(text) else fail challenges.Flaw.misspelled
     Game.against_friend(races.generate(challenge.seed), challenge.route, challenge.signature)
   } else {
-    seed = seeds.parse(text, fresh_number) else fail BadSeed {}
+    seed = seeds.parse(text, fresh_number) else fail seeds.flaw(text)
     Game.new(races.generate(seed))
   }
 }
@@ -110,6 +104,33 @@ pub proof fn name_changes_no_race(challenge: challenges.Challenge) {
   prove challenge.text().has(':') and unsigned.text().has(':')
   prove challenges.parse(challenge.text()) == challenge
   prove challenges.parse(unsigned.text()) == unsigned
+  prove if start_game(challenge.text(), 0) returns _ { races.generate(challenge.seed) returns _ }
+  prove if start_game(challenge.text(), 0) returns _ {
+    Game.against_friend(
+      races.generate(challenge.seed),
+      challenge.route,
+      challenge.signature,
+    ) returns _
+  }
+
+  prove if start_game(challenge.text(), 0) returns _ {
+    Game.against_friend(races.generate(challenge.seed), challenge.route, none) returns _
+  }
+
+  prove if start_game(unsigned.text(), 0) returns _ { races.generate(challenge.seed) returns _ }
+  prove if start_game(unsigned.text(), 0) returns _ {
+    Game.against_friend(races.generate(challenge.seed), challenge.route, none) returns _
+  }
+
+  prove if start_game(unsigned.text(), 0) returns _ {
+    Game.against_friend(
+      races.generate(challenge.seed),
+      challenge.route,
+      challenge.signature,
+    ) returns _
+  }
+
+  prove challenges.parse(challenge.text()) returns _
 }
 
 // `fresh_number` names the next palace, if the player asks for one and gives no name.

@@ -14,8 +14,6 @@ pub table Course | columns: Int | rows: Int | customers: Int | moves: Int | thro
 // It's printed as it is, and has to survive being read aloud or pasted into a shell.
 pub type Name = Text where not it.is_empty() and it.bytes.all(byte => is_name_byte(byte))
 
-pub const spelling_rule = "a seed is made of letters, digits and dashes"
-
 fn is_name_byte(byte: u8) -> Bool { byte is 'a'..='z' | '0'..='9' | '-' }
 
 pub data Seed { course: Course, name: Name }
@@ -27,6 +25,24 @@ pub fn parse(text: Str, fresh_number: Size) -> Seed? {
   (first, rest) = lower.cut('-')
   course = Course.from_name(first) else return Seed { course: :lunch, name: try Name.of(lower) }
   Seed { course, name: try Name.of(rest else "{fresh_number}") }
+}
+
+// Why a seed is refused.
+pub type Flaw = misspelled | unnamed
+
+pub Flaw is Shown {
+  fn text(self) -> LogLine {
+    match self {
+      :misspelled => "a seed is made of letters, digits and dashes"
+      :unnamed => "a seed needs a name after its size and dash"
+    }
+  }
+}
+
+// Says what's wrong with a text that `parse` refused.
+pub fn flaw(text: Str) -> Flaw {
+  size = text.strip_suffix("-") else return :misspelled
+  if Course.from_name(size.lower_ascii()) is none { :misspelled } else { :unnamed }
 }
 
 // Reads a seed that names one palace, which a COURSE by itself doesn't.
