@@ -101,36 +101,18 @@ pub proof fn name_changes_no_race(challenge: challenges.Challenge) {
 
   challenges.reads_back(challenge)
   challenges.reads_back(unsigned)
-  prove challenge.text().has(':') and unsigned.text().has(':')
-  prove challenges.parse(challenge.text()) == challenge
-  prove challenges.parse(unsigned.text()) == unsigned
-  prove if start_game(challenge.text(), 0) returns _ { races.generate(challenge.seed) returns _ }
-  prove if start_game(challenge.text(), 0) returns _ {
-    Game.against_friend(
-      races.generate(challenge.seed),
-      challenge.route,
-      challenge.signature,
-    ) returns _
-  }
 
-  prove if start_game(challenge.text(), 0) returns _ {
-    Game.against_friend(races.generate(challenge.seed), challenge.route, none) returns _
-  }
-
-  prove if start_game(unsigned.text(), 0) returns _ { races.generate(challenge.seed) returns _ }
-  prove if start_game(unsigned.text(), 0) returns _ {
-    Game.against_friend(races.generate(challenge.seed), challenge.route, none) returns _
-  }
-
-  prove if start_game(unsigned.text(), 0) returns _ {
-    Game.against_friend(
-      races.generate(challenge.seed),
-      challenge.route,
-      challenge.signature,
-    ) returns _
-  }
-
+  // Each call that one game makes to start also returns for the other.
   prove challenges.parse(challenge.text()) returns _
+  prove if start_game(challenge.text(), 0) returns _ or start_game(unsigned.text(), 0) returns _ {
+    races.generate(challenge.seed) returns _
+      and Game.against_friend(
+        races.generate(challenge.seed),
+        challenge.route,
+        challenge.signature,
+      ) returns _
+      and Game.against_friend(races.generate(challenge.seed), challenge.route) returns _
+  }
 }
 
 // `fresh_number` names the next palace, if the player asks for one and gives no name.
