@@ -1,7 +1,10 @@
 # Notes
 
 ## Open questions about the spec
-None.
+- Rule 17 has a gap that the limit of 4,095 bytes can't close. If I paste 5,000 waits and press
+  Backspace three times before Enter, the terminal hands over 4,092, which look like any other line
+  and are played. Is that acceptable? To close it, the game would have to read keys and edit lines
+  itself.
 
 ## Rules that must always hold
 1. Soup lands exactly where and when the preview and the marker promised, whatever I do meanwhile.

@@ -37,7 +37,7 @@ it or with what help. Your ending says who took fewer moves.
 A terminal cuts long lines short, so there the game refuses any line of 4,095 bytes or more. Give a
 long challenge on the command line. If it's too long even for that, about 130,000 moves on Linux, save
 it in a file and pipe it in. Piped lines have no limit, so nothing then warns you if the terminal cuts
-one of your own:
+one that you type afterward:
 
     { echo "new $(cat challenge.txt)"; cat; } | out/soup
 
@@ -143,7 +143,8 @@ before it's shown, and the program stops if either route is rejected.
 - That splatter leaves the kitchen, trampolines, hatches, gargoyles and customers as they were, in
   color too.
 - That the marker has a background of its own, with 16 colors and with 256.
-- That a line which is too long for a terminal is refused. test/run.sh types some at a real one.
+- That a line which is too long for a terminal is refused. test/run.sh types some at a real one, by
+  util-linux's `script`.
 - That a seed by itself starts the same palace as a challenge with that seed.
 - Which challenges count as misspelled, and that a signed one is refused in the same words as an
   unsigned one.
