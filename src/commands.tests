@@ -110,7 +110,7 @@ test "a session leaves the same game as just the lines that weren't taken back" 
     after = type_in(edit game, "")
     match typed {
       :undo => _ = kept.pop()
-      :restart => if not before.status().starts_with("0 ") { kept.push(typed.text) }
+      :restart => if kept.last() is some(last) and last != "restart" { kept.push(typed.text) }
       :hint | :rival | :typo => {}
       :west | :east | :chase | :waits | :wall => if after != before { kept.push(typed.text) }
     }
@@ -122,6 +122,15 @@ test "a session leaves the same game as just the lines that weren't taken back" 
 
     expect after == type_in(edit plain, "")
   }
+}
+
+test "a restart after the ending can be taken back" {
+  var game = small_game()
+  for line in ["a", "d", "sDDw", "d"] { _ = type_in(edit game, line) }
+  finished = game
+  _ = type_in(edit game, "restart")
+  expect type_in(edit game, "undo").words.starts_with("That never happened. YOU WIN!")
+  expect game == finished
 }
 
 test "a tile where throws of 3 and 13 moves would land shows neither count" {
