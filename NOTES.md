@@ -1,13 +1,8 @@
 # Notes
 
-## Open questions about the spec
-- Rule 17 has a gap that the limit of 4,095 bytes can't close. If I paste 5,000 waits and press
-  Backspace three times before Enter, the terminal hands over 4,092, which look like any other line
-  and are played. Is that acceptable? To close it, the game would have to read keys and edit lines
-  itself.
-
 ## Rules that must always hold
 1. Soup lands exactly where and when the preview and the marker promised, whatever I do meanwhile.
+   So every count on the map is true of every throw that would land on that tile.
 2. If my bowl is under the soup when it lands on open floor, I catch it.
 3. Every palace can be finished without a spill, in fewer moves than the rival takes.
 4. The rival's score is the length of a legal route, which I could type in myself.
@@ -15,22 +10,20 @@
    an empty bowl I can.
 6. A customer is only served from a full bowl, and I've only finished when all of them are.
 7. My friend gets the same palace, menu and rival from the same seed, with or without a challenge.
+   A name changes none of those, nor any score or ghost's route.
 8. My score counts each move that I made and didn't take back, once.
-9. Every count on the map is true of every throw that would land on that tile.
-10. I'm warned of a dead end however I split my moves into lines, unless that line spills, and the
-    warning is never false.
-11. My friend's score is real: a challenge is accepted exactly when its route is legal and ends by
-    serving the last customer.
-12. Every challenge that an ending prints is accepted, with that run's palace, moves and spills,
+9. I'm warned of a dead end however I split my moves into lines, unless that line spills, and the
+   warning is never false.
+10. A challenge is accepted exactly when its route is legal and ends by serving the last customer.
+    So every one that an ending prints is accepted, with that run's palace, moves and spills,
     whatever name signs it.
-13. The ghost is where its route really was after my number of moves. It never changes my game, and
+11. The ghost is where its route really was after my number of moves. It never changes my game, and
     never hides a count or a landmark.
-14. A name changes no palace, no score and no ghost's route.
-15. An unsigned challenge is printed as just SEED:ROUTE, and is played against "your friend".
-16. `undo` straight after a `restart` or `new` that changed my game gives me back just the game that
+12. `undo` straight after a `restart` or `new` that changed my game gives me back just the game that
     I had.
-17. A line that a terminal cut short never changes my game.
-18. Nobody's name is ever shown blank, or with spaces around it.
+13. A line that arrives from a terminal with 4,095 bytes or more is refused, and never changes my
+    game. A cut line that Backspace has brought under that limit is played like any other.
+14. Nobody's name is ever shown blank, or with spaces around it.
 
 ## Other rules that a player would notice
 - Soup flies one tile a move, starting with the move after the throw. The courier moves first, and

@@ -34,8 +34,9 @@ Its route is replayed from the kitchen, and may spill. It's refused unless every
 the last one serves the last customer. So a challenge shows that a route is legal, but not who found
 it or with what help. Your ending says who took fewer moves.
 
-A terminal cuts long lines short, so there the game refuses any line of 4,095 bytes or more. Give a
-long challenge on the command line. If it's too long even for that, about 130,000 moves on Linux, save
+A terminal cuts long lines short, so there the game refuses any line of 4,095 bytes or more. It
+can't tell that a line was cut if Backspace then brings it under that limit, and plays what's left.
+Give a long challenge on the command line. If it's too long even for that, about 130,000 moves on Linux, save
 it in a file and pipe it in. Piped lines have no limit, so nothing then warns you if the terminal cuts
 one that you type afterward:
 
