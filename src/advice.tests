@@ -1,4 +1,4 @@
-import ./samples { route, small_game }
+import ./helpers { route, small_game }
 
 fn hint_after(letters: Str) -> Text {
   var game = small_game()

@@ -1,4 +1,4 @@
-import ./sketch { at, sketch }
+import ./helpers { at, sketch }
 
 fn Palace.tilt(edit self, point: Point, direction: Direction) {
   :trampoline(flat) = @tile(point) else panic("there's no trampoline to tilt")

@@ -1,4 +1,4 @@
-import ./samples { route, small_game }
+import ./helpers { route, small_game }
 import ./seeds { Course }
 
 test "a challenge's seed is read as any other is" {

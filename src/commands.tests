@@ -1,37 +1,10 @@
 // These tests type lines, and judge the answers by nothing but what a player can read in them.
-import extra/tui
+import ./helpers {
+  Seen, Session, answer_to, best_challenge, misspelled, race_for, see, small_challenge, small_game,
+  start, type_in, unfinished_challenge,
+}
 import ./palace { Direction, Point }
-import ./samples { small_challenge, small_game }
-import ./seeds { Course, Name, Seed }
-
-// `words` is all that's below the map, on one line.
-data Seen { map: List<Text>, words: Text }
-
-fn type_in(edit game: Game, text: Str) -> Seen {
-  lines = answer(edit game, parse(text), 0).map(line => tui.format_runs(line, :plain))
-  height = lines.find_last_where(line => line.contains("~~~")).map(index => index + 1) else 0
-  Seen { map: copy lines[..height], words: lines[height..].join(" ") }
-}
-
-fn snack(name: Name) -> Game { Game.new(races.generate(Seed { course: :snack, name })) }
-
-// Returns the first tile that has this text, and the count that follows it, if any.
-fn Seen.find(self, symbol: Str) -> (Point, Int?)? {
-  for y, row in @map {
-    for x in 0..row.size / 3 {
-      if row[3 * x..3 * x + 3].cut_text(symbol).1 is some(rest) {
-        return (Point { x, y }, rest.to_int())
-      }
-    }
-  }
-
-  none
-}
-
-// Returns the rest of the sentence that starts with these words.
-fn Seen.sentence(self, start: Str) -> Str? { (try @words.cut_text(start).1).cut('.').0 }
-
-fn Seen.status(self) -> Str { @words.cut_text("Moves ").1 else panic("there's no status") }
+import ./seeds { Course, Seed }
 
 // Follows directions such as "in 3 moves, 4 east and 1 north of you", to a tile and a count.
 fn follow(origin: Point, directions: Str) -> (Point, Int?) {
@@ -67,40 +40,24 @@ test "at each point on the rival's route, every key does what the screen said, a
     before = type_in(edit game, "")
     for key in "w a s d W A S D .".words() {
       after = type_in(edit game, key)
-      if after.words.contains("(1 move not made.)") {
-        expect after.map == before.map and after.status() == before.status()
+      if after.words().contains("(1 move not made.)") {
+        expect after.map() == before.map() and after.status() == before.status()
         continue
       }
 
       expect after.status().starts_with("{made + 1} | Rival {route.size} ")
       check_move(before, key, after)
       undone = type_in(edit game, "undo")
-      expect undone.map == before.map and undone.status() == before.status()
+      expect undone.map() == before.map() and undone.status() == before.status()
     }
 
     _ = type_in(edit game, route[made..made + 1])
   }
 
   ending = type_in(edit game, route.last_bytes(1))
-  expect ending.words.contains("You took {route.size} moves, with 0 spills.")
-  expect ending.words.contains("A dead heat.")
+  expect ending.words().contains("You took {route.size} moves, with 0 spills.")
+  expect ending.words().contains("A dead heat.")
 }
-
-// In the small game, these serve, throw, chase, spill, refill and walk into walls.
-table Typed | text: Str {
-  west      | "a"
-  east      | "d"
-  chase     | "sDDw"
-  waits     | "..."
-  wall      | "w.."
-  hint      | "hint"
-  rival     | "rival"
-  typo      | "ddx"
-  undo      | "undo"
-  restart   | "restart"
-}
-
-type Session = List<Typed> where it.size <= 24
 
 test "a session leaves the same game as just the lines that weren't taken back" (session: Session) {
   var game = small_game(), kept = List<Text>()
@@ -129,73 +86,76 @@ test "a restart after the ending can be taken back" {
   for line in ["a", "d", "sDDw", "d"] { _ = type_in(edit game, line) }
   finished = game
   _ = type_in(edit game, "restart")
-  expect type_in(edit game, "undo").words.starts_with("That never happened. YOU WIN!")
+  expect type_in(edit game, "undo").words().starts_with("That never happened. YOU WIN!")
   expect game == finished
 }
 
 test "a tile where throws of 3 and 13 moves would land shows neither count" {
-  var game = snack("2257")
+  var game = start("snack-2257")
   before = type_in(edit game, "dsawwwaaasaawsdDWWWddsds")
-  expect before.map[3] == `~~~ .  .  ?? . ###(3)\@/(4) . [=] . <6) .  .  . ~~~`
+  expect before.map()[3] == `~~~ .  .  ?? . ###(3)\@/(4) . [=] . <6) .  .  . ~~~`
   expect before.sentence("Step west to throw: ")
     == "it would land in 3 moves, 3 west of the trampoline"
   expect before.sentence("Step east to throw: ")
     == "it would land in 13 moves, 5 west of the trampoline"
-  expect type_in(edit game, "a").map[3] == "~~~ .  .  X3 + #+#_@_ . (4) . [=] . <6) .  .  . ~~~"
+  expect type_in(edit game, "a").map()[3] == "~~~ .  .  X3 + #+#_@_ . (4) . [=] . <6) .  .  . ~~~"
 }
 
 test "a tile where throws of 14 and 4 moves would land shows neither count" {
-  var game = snack("2208")
-  expect type_in(edit game, "sdwwAWwWDsdddddds").map[3]
+  var game = start("snack-2208")
+  expect type_in(edit game, "sdwwAWwWDsdddddds").map()[3]
     == `~~~ .  .  . (6> . ### . (4)\@/(4)### .  .  ?? .  . ~~~`
-  expect type_in(edit game, "a").map[3] == "~~~ .  .  . (6> + #+# + _@_ + (4)#+# +  + X14 .  . ~~~"
+  expect type_in(edit game, "a").map()[3]
+    == "~~~ .  .  . (6> + #+# + _@_ + (4)#+# +  + X14 .  . ~~~"
 }
 
 test "a catch that leaves a customer behind for good comes with a warning" {
   var game = small_game()
-  expect type_in(edit game, "dsDDw").words.contains("There's no way to finish from here")
+  expect type_in(edit game, "dsDDw").words().contains("There's no way to finish from here")
 }
 
 // The soup bounces back to the trampoline that threw it, and the tile to the east of that is fenced
 // in by trampolines.
 test "a step off a trampoline into a dead end comes with a warning" {
-  var game = snack("754")
-  expect not type_in(edit game, "sswwwsss").words.contains("There's no way to finish from here")
-  expect type_in(edit game, "d").words.contains("There's no way to finish from here")
+  var game = start("snack-754")
+  expect not type_in(edit game, "sswwwsss").words().contains("There's no way to finish from here")
+  expect type_in(edit game, "d").words().contains("There's no way to finish from here")
 }
 
 const warning = "There's no way to finish from here without a spill. Try undo or restart."
 
 test "a catch in a dead end comes with a warning, even if the line throws again" {
-  var game = snack("1755")
+  var game = start("snack-1755")
   story = "Boing! The soup sails east. Plop. Not a drop lost. Boing! The soup sails east."
-  expect type_in(edit game, "daDDd").words.starts_with("{story} {warning} Moves 5 ")
+  expect type_in(edit game, "daDDd").words().starts_with("{story} {warning} Moves 5 ")
 
   // A line that ends in a spill has no warning.
   _ = type_in(edit game, "undo")
-  expect type_in(edit game, "daDDd....").words
+  expect type_in(edit game, "daDDd....")
+    .words()
     .starts_with("{story} SPLOSH. The sea is now very slightly Split-Second Pea. Moves 9 ")
 }
 
 test "a step off a trampoline into a dead end comes with a warning, even if the line throws again" {
-  var game = snack("754")
+  var game = start("snack-754")
   _ = type_in(edit game, "sswwwsss")
-  expect type_in(edit game, "dw").words
+  expect type_in(edit game, "dw")
+    .words()
     .starts_with("Boing! The soup sails north. {warning} Moves 10 ")
 }
 
 test "a bad throw, made where there was still a way on, has no warning" {
-  var game = snack("754")
-  words = type_in(edit game, "sswwwsssa").words
+  var game = start("snack-754")
+  words = type_in(edit game, "sswwwsssa").words()
   expect words.contains("It can't be caught there!") and not words.contains(warning)
 }
 
 test "in color, the kitchen looks the same after soup has landed on it" {
-  var game = snack("22")
+  var game = start("snack-22")
   kitchen = game.race.palace.kitchen
-  clean = answer(edit game, parse("a"), 0)[kitchen.y][kitchen.x]
+  clean = answer_to(edit game, "a")[kitchen.y][kitchen.x]
   _ = type_in(edit game, "awaasd")
-  splattered = answer(edit game, parse("..."), 0)[kitchen.y][kitchen.x]
+  splattered = answer_to(edit game, "...")[kitchen.y][kitchen.x]
   expect clean.text == "POT" and game.splats() == [kitchen]
   expect splattered == clean
 }
@@ -203,9 +163,9 @@ test "in color, the kitchen looks the same after soup has landed on it" {
 test "a run with a spill is never perfect, and is told why, however many moves it took" {
   (moves, headline) =
     each((30, "YOU WIN!"), (33, "YOU WIN!"), (42, "A dead heat."), (43, "The rival wins"))
-  var game = snack("0")
+  var game = start("snack-0")
   _ = type_in(edit game, ".".repeat(moves - 30) + "awdsdDDwdwwaaSA")
-  words = type_in(edit game, "AwwaWWdwdDdsDwa").words
+  words = type_in(edit game, "AwwaWWdwdDdsDwa").words()
   score = "You took {moves} moves, with 1 spill. The rival took 42."
   expect words.contains(headline)
   expect words.contains("{score} A perfect service has no spill, and takes 33. Challenge a friend")
@@ -213,21 +173,22 @@ test "a run with a spill is never perfect, and is told why, however many moves i
 
 test "a spill that was taken back doesn't spoil a perfect service" {
   var game = small_game()
-  expect type_in(edit game, "d....").words.contains("SPLAT.")
+  expect type_in(edit game, "d....").words().contains("SPLAT.")
   _ = type_in(edit game, each("undo", "restart"))
-  expect type_in(edit game, "adsDDwd").words.contains("That's a perfect service.")
+  expect type_in(edit game, "adsDDwd").words().contains("That's a perfect service.")
 }
 
 test "a slower run with no spill is told just the perfect score" {
-  var game = snack("1")
-  expect type_in(edit game, "waasdwDDds dddSDDW wsasaAwWAAAS asASSD wwa").words
+  var game = start("snack-1")
+  expect type_in(edit game, "waasdwDDds dddSDDW wsasaAwWAAAS asASSD wwa")
+    .words()
     .contains("You took 38 moves, with 0 spills. The rival took 38. A perfect service takes 31.")
 }
 
 test "soup lands on a trampoline that its throw has already used" {
-  var game = snack("1157")
-  expect type_in(edit game, "").map[8] == "~~~ . (5> .  . ### . (5) . <5) . ### . (6) .  . ~~~"
-  expect type_in(edit game, "sa").map[8] == "~~~ . (5> +  + #+# + X16 + <5) + #+# + _@_ .  . ~~~"
+  var game = start("snack-1157")
+  expect type_in(edit game, "").map()[8] == "~~~ . (5> .  . ### . (5) . <5) . ### . (6) .  . ~~~"
+  expect type_in(edit game, "sa").map()[8] == "~~~ . (5> +  + #+# + X16 + <5) + #+# + _@_ .  . ~~~"
 }
 
 test "help gives the map's whole key, and says how a loop ends" {
@@ -249,8 +210,7 @@ test "help gives the map's whole key, and says how a loop ends" {
       Soup can't be caught on a wall, a hatch, a gargoyle or a customer.
     `
   var game = small_game()
-  lines = answer(edit game, :help, 0).map(line => tui.format_runs(line, :plain))
-  expect lines.join("\n").contains("\n\n{key}\n\n")
+  expect type_in(edit game, "help").lines.join("\n").contains("\n\n{key}\n\n")
 }
 
 // Whether two games are the same, apart from the games that came before them.
@@ -263,33 +223,30 @@ test "new SEED gives a friend's game, whatever was played before" {
   var game = small_game()
   _ = type_in(edit game, "ad")
   _ = type_in(edit game, "new Snack-3")
-  expect game.is_like(snack("3"))
+  expect game.is_like(Game.new(race_for("snack-3")))
 }
 
 test "an ending's challenge leaves out moves that were refused, dropped or taken back" {
   var game = small_game()
   for line in ["..", "restart", ".aw.", "d....", "undo"] { _ = type_in(edit game, line) }
-  expect type_in(edit game, "dsDDwd..").words.contains("friend: soup snack-1:92438814 Type new")
+  expect type_in(edit game, "dsDDwd..").words().contains("friend: soup snack-1:92438814 Type new")
 }
-
-// The best route in snack-1.
-const challenge = "snack-1:3367781123321211545884344478851"
 
 test "a challenge has its seed's palace, menu and rival, and undo and restart keep it" {
   var game = small_game()
-  expect type_in(edit game, "new {challenge}").words
+  expect type_in(edit game, "new {best_challenge}")
+    .words()
     .contains("You may choose your own. Your friend took 31 moves, with 0 spills.")
-  expect game.race == snack("1").race and game.menu == snack("1").menu
+  expect game.race == race_for("snack-1") and game.menu == Game.new(race_for("snack-1")).menu
 
   fresh = game
   for line in ["w", "undo", "w", "restart"] { _ = type_in(edit game, line) }
   expect game.is_like(fresh)
   _ = type_in(edit game, "new")
-  expect game.is_like(snack("0"))
+  expect game.is_like(Game.new(race_for("snack-0")))
 }
 
 test "a refused challenge gives the first reason that applies, and changes nothing" {
-  misspelled = "a challenge is a full seed, a colon and digits from 1 to 9"
   var game = small_challenge("adsDDwd")
   _ = type_in(edit game, "a")
   before = game
@@ -300,14 +257,14 @@ test "a refused challenge gives the first reason that applies, and changes nothi
     ("snack-1:110", misspelled),
     ("snack-1:11", "move 2 of that challenge can't be made"),
     ("snack-1:5", "move 1 of that challenge can't be made"),
-    ("snack-1:33677811233212115458843444788519", "move 32 of that challenge can't be made"),
-    ("snack-1:336778112332121154588434447885", "that challenge leaves a customer waiting"),
+    ("{best_challenge}9", "move 32 of that challenge can't be made"),
+    (unfinished_challenge, "that challenge leaves a customer waiting"),
     ("a_b", "a seed is made of letters, digits and dashes"),
     ("snack-", "a seed needs a name after its size and dash"),
     ("Banquet-", "a seed needs a name after its size and dash"),
     ("snack-:33", misspelled),
   ] {
-    expect type_in(edit game, "new {text}") == Seen { map: [], words: "Sorry, {reason}." }
+    expect type_in(edit game, "new {text}").lines == ["Sorry, {reason}."]
     expect game == before
   }
 }
@@ -321,13 +278,13 @@ test "the ending compares just my moves with my friend's, who spilled" {
     (8, "takes 7. Your friend beat you by 2 moves."),
   )
   var game = small_challenge("d....a" + "adsDDwd")
-  words = type_in(edit game, ".".repeat(waits) + "adsDDwd").words
+  words = type_in(edit game, ".".repeat(waits) + "adsDDwd").words()
   expect words.contains("{verdict} Challenge a friend: soup snack-1:{"9".repeat(waits)}2438814 ")
   expect words.contains(if waits == 0 { "YOU WIN!" } else { "The rival wins" })
 }
 
 test "an ending's challenge is accepted, with that run's palace, moves and spills" {
-  var mine = snack("0"), theirs = small_game()
+  var mine = start("snack-0"), theirs = small_game()
   for line in ["a", "undo", "awdsdDDwdwwaaSA..."] { _ = type_in(edit mine, line) }
   ending = type_in(edit mine, "AwwaWWdwdDdsDwa")
   expect ending.sentence("You took ") == "30 moves, with 1 spill"
@@ -352,14 +309,14 @@ test "undo takes the ghost back, and only ghost or another game shows or hides i
   var game = small_game()
   for (line, place) in [
     ("", "hidden"),
-    ("new {challenge}", "on your tile"),
+    ("new {best_challenge}", "on your tile"),
     ("waa", "3 south of you"),
     ("sd", "1 west and 6 south of you"),
     ("undo", "3 south of you"),
     ("ghost", "hidden"),
     ("undo", "hidden"),
     ("restart", "hidden"),
-    ("new {challenge}", "on your tile"),
+    ("new {best_challenge}", "on your tile"),
     ("restart", "on your tile"),
     ("new snack-1", "hidden"),
     ("ghost", "on your tile"),
@@ -373,9 +330,9 @@ test "undo takes the ghost back, and only ghost or another game shows or hides i
 }
 
 test "the ghost is drawn over my soup's path, and not while it's hidden" {
-  var game = snack("1")
+  var game = start("snack-1")
   expect type_in(edit game, ".waasdwDDdsdd").find("&") is none
-  expect type_in(edit game, "ghost").map[2]
+  expect type_in(edit game, "ghost").map()[2]
     == "~~~ . (5>POT . (5)### .  . _@__&_ + #+# +  X5 . (6) . ~~~"
 }
 
@@ -391,8 +348,8 @@ test "the ghost leaves the map once either of us has finished" {
 test "a ghost that spills and serves changes nothing of mine but its own tile" (session: Session) {
   var alone = small_game(), raced = small_challenge("d....a" + "adsDDwd")
   for typed in session {
-    var plain = answer(edit alone, parse(typed.text), 0)
-    haunted = answer(edit raced, parse(typed.text), 0)
+    var plain = answer_to(edit alone, typed.text)
+    haunted = answer_to(edit raced, typed.text)
     has_map = haunted.size > raced.race.palace.height
     if has_map and raced.ghost() is :running(runner) {
       tile = haunted[runner.position.y][runner.position.x]
@@ -411,7 +368,7 @@ test "the reason for refusing a seed is true of it" {
         if text.is_empty() or seeds.parse(text, 0) is not none { continue }
 
         var game = small_game()
-        said = tui.format_runs(answer(edit game, :new(text), 0)[0], :plain)
+        said = see(answer(edit game, :new(text), 0)).lines[0]
         if text.bytes.all(byte => byte.is_letter() or byte.is_digit() or byte == '-') {
           expect said == "Sorry, a seed needs a name after its size and dash."
           expect Course.all.any(course => text.lower_ascii() == "{course.name}-")

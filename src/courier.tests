@@ -1,13 +1,10 @@
-import ./routes
-import ./sketch { at, sketch }
+import ./helpers { at, route, sketch }
 
 // Returns the last turn of these moves, made from the kitchen.
 fn play(rows: [Str], letters: Str) -> Turn {
   drawn = sketch(rows)
   var turn = Turn { courier: Courier.new(drawn), event: :nothing }
-  for move in routes.parse(letters) else panic("not a route") {
-    turn = step(drawn, turn.courier, move)
-  }
+  for move in route(letters) { turn = step(drawn, turn.courier, move) }
 
   turn
 }

@@ -1,14 +1,11 @@
 // Explores small palaces in full, to check that nobody is left in a dead end without being told.
-import extra/tui
-import ./commands
 import ./courier { Courier, Move }
 import ./games { Game }
+import ./helpers { at, route, sketch, start, type_in }
 import ./palace { Direction, Palace, Reach, Tile, Trampoline }
 import ./races { Race }
 import ./routes
-import ./samples { route }
 import ./seeds { Seed }
-import ./sketch { at, sketch }
 import ./solver
 
 fn trampoline(reach: Reach, tilt: Direction? = none) -> Tile {
@@ -36,15 +33,15 @@ fn is_lost(game: Game) -> Bool { solver.best_route(game.race.palace, game.courie
 fn is_stranded(game: Game) -> Bool { game.courier().soup is :in_bowl and is_lost(game) }
 
 // Types the line, and returns how many warnings it gets.
-fn type_in(edit game: Game, line: [Move]) -> Size {
-  commands.answer(edit game, :moves(copy line), 0)
-    .count(printed => tui.format_runs(printed, :plain).starts_with("There's no way to finish"))
+fn count_warnings(edit game: Game, line: [Move]) -> Size {
+  type_in(edit game, routes.spell(line)).lines
+    .count(printed => printed.starts_with("There's no way to finish"))
 }
 
 // Types the move on a line by itself, and returns whether it gets a warning.
 fn check_move(edit game: Game, move: Move) -> Bool {
   before = game
-  warnings = type_in(edit game, [move])
+  warnings = count_warnings(edit game, [move])
   if warnings > 0 { expect warnings == 1 and is_stranded(game) }
   if is_stranded(game) and not is_stranded(before) { expect warnings == 1 }
   warnings > 0
@@ -54,7 +51,7 @@ fn check_move(edit game: Game, move: Move) -> Bool {
 // line.
 fn check_line(before: Game, line: [Move]) {
   var game = before, slow_game = before, is_owed = false
-  warnings = type_in(edit game, line)
+  warnings = count_warnings(edit game, line)
   for move in game.route[before.moves()..] {
     if check_move(edit slow_game, move) { is_owed = true }
   }
@@ -100,6 +97,6 @@ test "in any small room, a line that strands the player says so, and no warning 
 }
 
 test "a line that goes on past a real palace's dead end warns as its moves would" (more: LongLine) {
-  (name, letters) = each(("1755", "daDD"), ("754", "sswwwsssd"))
-  check_line(Game.new(races.generate(Seed { course: :snack, name })), route(letters) + more)
+  (seed, letters) = each(("snack-1755", "daDD"), ("snack-754", "sswwwsssd"))
+  check_line(start(seed), route(letters) + more)
 }

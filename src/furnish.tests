@@ -1,4 +1,4 @@
-import ./sketch { at, sketch }
+import ./helpers { at, sketch }
 
 test "a close race is one that can be won, but not at a stroll" {
   expect is_close_race(sketch(["K4.#..", "...G.."]), at(2, 1), :east)

@@ -1,5 +1,4 @@
-import ./samples { route, small_game }
-import ./sketch { at }
+import ./helpers { at, route, small_game }
 
 fn verdict_after(letters: Str) -> Verdict? {
   var game = small_game()

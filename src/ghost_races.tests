@@ -1,18 +1,17 @@
 // Whole sessions with a challenge or a ghost. Each lists every line that shows either of them.
-import extra/tui
-import ./commands
+import ./helpers {
+  answer_to, best_challenge, best_moves, rival_challenge, rival_moves, see, start,
+  unfinished_challenge,
+}
 import ./narrator
 import ./screen
 
-fn session(start: Str, typed: [Str]) -> Text {
-  var game = commands.start_game(start, 0)
+fn session(text: Str, typed: [Str]) -> Text {
+  var game = start(text)
   var lines = screen.board(game, narrator.ticket(game))
-  for line in typed {
-    lines.append(commands.answer(edit game, commands.parse(line), 0))
-  }
+  for line in typed { lines.append(answer_to(edit game, line)) }
 
-  lines
-    .map(line => tui.format_runs(line, :plain))
+  see(lines).lines
     .filter(line => ["friend", "ghost", "&", "Sorry"].any(word => line.contains(word)))
     .join("\n")
 }
@@ -41,7 +40,7 @@ test "a race against a faster friend, with undo, restart and a hidden ghost" {
     Your friend beat you by 7 moves.
     Challenge a friend: soup snack-1:12234188434447885132326156667236778112
     `
-  expect session("snack-1:3367781123321211545884344478851", typed) == expected
+  expect session(best_challenge, typed) == expected
 }
 
 test "a friend who spilled can beat a perfect service" {
@@ -60,10 +59,7 @@ test "a friend who spilled can beat a perfect service" {
 }
 
 test "one challenge can be won, and then tied" {
-  typed = [
-    "waasd", "w", ".", ".", "undo", "restart", ".", "ssASSDwwassawawwWdWDDdsdddSDDWw", "restart",
-    "waasdwDDdsdddSDDWwsasaAwWAAASasASSDwwa",
-  ]
+  typed = ["waasd", "w", ".", ".", "undo", "restart", ".", best_moves, "restart", rival_moves]
   expected = `
     Your friend took 38 moves, with 0 spills.
     Your friend's ghost is on your tile, and has served 0.
@@ -85,7 +81,7 @@ test "one challenge can be won, and then tied" {
     You tied with your friend.
     Challenge a friend: soup snack-1:12234188434447885132326156667236778112
     `
-  expect session("snack-1:12234188434447885132326156667236778112", typed) == expected
+  expect session(rival_challenge, typed) == expected
 }
 
 test "the rival's ghost gives way to a friend's, and a new seed hides it" {
@@ -96,7 +92,7 @@ test "the rival's ghost gives way to a friend's, and a new seed hides it" {
     ".",
     "hint",
     "restart",
-    "new snack-1:3367781123321211545884344478851",
+    "new {best_challenge}",
     "s",
     "new snack-1",
     "s",
@@ -124,8 +120,8 @@ test "a race goes on after challenges that are refused" {
     "new snack-1:120",
     "new snack-1:11",
     "new snack-1:5",
-    "new snack-1:33677811233212115458843444788519",
-    "new snack-1:336778112332121154588434447885",
+    "new {best_challenge}9",
+    "new {unfinished_challenge}",
     "a",
   ]
   expected = `
@@ -142,7 +138,7 @@ test "a race goes on after challenges that are refused" {
     Sorry, that challenge leaves a customer waiting.
     Your friend's ghost is 1 east and 3 south of you, and has served 0.
     `
-  expect session("snack-1:3367781123321211545884344478851", typed) == expected
+  expect session(best_challenge, typed) == expected
 }
 
 test "a banquet's challenge is printed on one line" {

@@ -2,15 +2,12 @@
 import extra/tui
 import server/scenarios { run_command, start_command }
 import ./games { Game }
-import ./races
+import ./helpers {
+  answer_to, best_challenge, best_moves, misspelled, race_for, unfinished_challenge,
+}
 import ./routes
-import ./seeds
 
 fn with_tool(scene: fn()) { scenarios.run(main, autostart: false, scene) }
-
-fn race_for(text: Str) -> races.Race {
-  races.generate(seeds.parse(text, 0) else panic("not a seed"))
-}
 
 test "typing the best route wins, and typing the rival's ties" with scenarios {
   race = race_for("snack-1")
@@ -58,11 +55,11 @@ test "a challenge on the command line is taken up, or refused as a bad seed is" 
     expect run_command("Snack-4:1222222131883821655821623623").stdout
       .contains("You may choose your own.\nYour friend took 28 moves, with 1 spill.\n")
     for (text, reason) in [
-      ("snack:33", "a challenge is a full seed, a colon and digits from 1 to 9"),
-      ("{challenge}:\u{200b}", "a challenge is a full seed, a colon and digits from 1 to 9"),
+      ("snack:33", misspelled),
+      ("{best_challenge}:\u{200b}", misspelled),
       ("snack-1:11", "move 2 of that challenge can't be made"),
-      ("snack-1:336778112332121154588434447885", "that challenge leaves a customer waiting"),
-      ("snack-1:336778112332121154588434447885:Noodle", "that challenge leaves a customer waiting"),
+      (unfinished_challenge, "that challenge leaves a customer waiting"),
+      ("{unfinished_challenge}:Noodle", "that challenge leaves a customer waiting"),
     ] {
       refused = run_command(text, input: "w\n")
       expect refused.exit_code == 2 and refused.stdout == ""
@@ -70,9 +67,6 @@ test "a challenge on the command line is taken up, or refused as a bad seed is" 
     }
   })
 }
-
-// The best route in snack-1.
-const challenge = "snack-1:3367781123321211545884344478851"
 
 test "a name on the command line is shown, but can't control the terminal" with scenarios {
   with_tool(() => {
@@ -82,7 +76,7 @@ test "a name on the command line is shown, but can't control the terminal" with 
       ("\u{200b} Noodle\u{a0}", "Noodle"),
       ("\u{1b}[2JNoodle\u{7}", "?[2JNoodle?"),
     ] {
-      expect run_command("'{challenge}:{name}'").stdout
+      expect run_command("'{best_challenge}:{name}'").stdout
         .contains("\n{shown} took 31 moves, with 0 spills.\n{shown}'s ghost is on your tile,")
     }
   })
@@ -90,8 +84,8 @@ test "a name on the command line is shown, but can't control the terminal" with 
 
 test "only a signed challenge can be several arguments" with scenarios {
   with_tool(() => {
-    expect run_command("{challenge}:Mary Ann").stdout.contains("Mary Ann took 31 moves")
-    for arguments in ["snack 1", "{challenge} Ann", "snack {challenge}:Ann"] {
+    expect run_command("{best_challenge}:Mary Ann").stdout.contains("Mary Ann took 31 moves")
+    for arguments in ["snack 1", "{best_challenge} Ann", "snack {best_challenge}:Ann"] {
       refused = run_command(arguments)
       expect refused.exit_code == 2 and refused.stderr.contains("too many arguments")
     }
@@ -140,9 +134,7 @@ test "the program prints each answer whole, in order, and nothing else" with sce
   typed = ["waasd", "wD", "hint", "Dds", "u", "rival", "w", "restart", "quit"]
   var game = Game.new(race_for("snack-1"))
   var lines = screen.welcome() + screen.board(game, narrator.ticket(game))
-  for line in typed {
-    lines.append(commands.answer(edit game, commands.parse(line), 0))
-  }
+  for line in typed { lines.append(answer_to(edit game, line)) }
 
   expected = lines.map(line => line.map(run => run.text).join("") + "\n").join("")
   with_tool(() => {
@@ -234,7 +226,7 @@ const too_long = "Sorry, that line is too long. Give a long challenge on the com
 
 // The empty line after it shows the game, and the ending shows my name.
 fn session_with(line: Str, has_terminal: Bool) -> Text {
-  typed = "{line}\n\nrestart\nssASSDwwassawawwWdWDDdsdddSDDWw\nquit\n"
+  typed = "{line}\n\nrestart\n{best_moves}\nquit\n"
   run_command("snack-1", input: typed, has_terminal: has_terminal).stdout
 }
 
@@ -242,7 +234,7 @@ fn session_with(line: Str, has_terminal: Bool) -> Text {
 test "a line of any kind is refused exactly when it's 4,095 bytes or more, on a terminal"
     with scenarios {
   set_time_limit(120s)
-  command = each("", "w", "\u{feff}w", "name Zoë", "new {challenge}:Zoë", "quit", "what")
+  command = each("", "w", "\u{feff}w", "name Zoë", "new {best_challenge}:Zoë", "quit", "what")
   with_tool(() => {
     padded = command + " ".repeat(5000 - command.size)
     expect session_with(padded, has_terminal: false) == session_with(command, has_terminal: false)

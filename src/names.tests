@@ -1,20 +1,15 @@
 // These tests give a name in each way that it can arrive, and read what the game shows of it.
-import extra/tui
 import ./challenges
 import ./commands
 import ./games { Game }
+import ./helpers { route, see, small_game, type_in }
 import ./narrator
-import ./samples { route, small_game }
 import ./screen
-
-fn plain(lines: [screen.Line]) -> Text {
-  lines.map(line => tui.format_runs(line, :plain)).join(" ")
-}
 
 // Each of these returns none if the name is blank.
 fn shown_as_mine(name: Str) -> Text? {
   var game = small_game()
-  said = plain(commands.answer(edit game, commands.parse("name {name}"), 0))
+  said = type_in(edit game, "name {name}").lines.join(" ")
   (try said.strip_prefix("Your challenges are now signed ")).trim_suffix(".")
 }
 
@@ -24,7 +19,8 @@ fn shown_from_challenge(text: Str) -> Text? {
     panic("it finishes")
   }
 
-  plain(screen.say(narrator.ticket(game)[3..])).trim_suffix(" took 7 moves, with 0 spills.")
+  said = see(screen.say(narrator.ticket(game)[3..])).lines.join(" ")
+  said.trim_suffix(" took 7 moves, with 0 spills.")
 }
 
 fn shown_everywhere(name: Str) -> List<Text?> {
@@ -34,7 +30,7 @@ fn shown_everywhere(name: Str) -> List<Text?> {
 }
 
 // An accent or a joiner shows nothing if all that it has to sit on is a space.
-const unseen: List<Text> = [
+const invisible: List<Text> = [
   " ",
   "\t",
   "\r",
@@ -59,7 +55,7 @@ const unseen: List<Text> = [
 ]
 
 // Some of these need their accents, joiners or selectors.
-const seen: List<Text> = [
+const visible: List<Text> = [
   "Al",
   "Mary Ann",
   "Mary\u{a0}Ann",
@@ -71,17 +67,17 @@ const seen: List<Text> = [
   "علی\u{200c}رضا",
 ]
 
-type Unseen = Int where 0 <= it < unseen.size
-type Seen = Int where 0 <= it < seen.size
+type Invisible = Int where 0 <= it < invisible.size
+type Visible = Int where 0 <= it < visible.size
 
-fn spell(padding: [Unseen]) -> Text { padding.map(index => unseen[index]).join("") }
+fn spell(padding: [Invisible]) -> Text { padding.map(index => invisible[index]).join("") }
 
 test "a name is shown as just what can be seen of it, mine and my friend's alike" (
-  before: List<Unseen>,
-  middle: Seen?,
-  after: List<Unseen>,
+  before: List<Invisible>,
+  middle: Visible?,
+  after: List<Invisible>,
 ) {
-  name = middle.map(index => seen[index])
+  name = middle.map(index => visible[index])
   expect shown_everywhere(spell(before) + (name else "") + spell(after)) == [name, name, name]
 }
 
@@ -97,8 +93,8 @@ test "no character that Unicode calls white space or ignorable is a name, or sta
   }
 }
 
-test "no name at all is shown blank, or with spaces around it" (parts: List<(Unseen, Text)>) {
-  for shown in shown_everywhere(parts.map(((index, text)) => unseen[index] + text).join("")) {
+test "no name at all is shown blank, or with spaces around it" (parts: List<(Invisible, Text)>) {
+  for shown in shown_everywhere(parts.map(((index, text)) => invisible[index] + text).join("")) {
     if shown is some(name) {
       expect unicode.display_width(name) > 0 and name == unicode.trim(name)
     }
@@ -111,7 +107,7 @@ test "inside a name, invisible characters are dropped and spaces are shown as on
 }
 
 // Signature's rule relies on this, or a name that isn't blank could be taken for one that is.
-test "a tidy name stays as it is" (parts: List<(Unseen, Text)>) {
-  name = tidy(parts.map(((index, text)) => unseen[index] + text).join(""))
+test "a tidy name stays as it is" (parts: List<(Invisible, Text)>) {
+  name = tidy(parts.map(((index, text)) => invisible[index] + text).join(""))
   expect tidy(name) == name
 }

@@ -1,5 +1,4 @@
-import ./samples { route, small_challenge, small_game }
-import ./sketch { at }
+import ./helpers { at, route, small_challenge, small_game }
 
 fn told(letters: Str) -> List<Text> {
   var game = small_game()

@@ -1,4 +1,4 @@
-import ./sketch { at, sketch }
+import ./helpers { at, sketch }
 
 test "tiles are found by column and row" {
   drawn = sketch(["K.#", "HGb"])

@@ -1,15 +1,13 @@
 import random
+import ./helpers { at, route, sketch }
 import ./races
 import ./routes
 import ./seeds { Course, Seed }
-import ./sketch { at, sketch }
 
 // Returns the map after these moves, without its colors or its rim.
 fn map_after(plan: Palace, letters: Str, take splats: List<Point> = []) -> List<Text> {
   var state = Courier.new(plan)
-  for move in routes.parse(letters) else panic("not a route") {
-    state = courier.step(plan, state, move).courier
-  }
+  for move in route(letters) { state = courier.step(plan, state, move).courier }
 
   names: List<Text> = ["Ivy", "Mog"]
   rows = draw(Scene { palace: plan, courier: state, names, splats })
@@ -162,7 +160,7 @@ test "a ghost covers just bare floor, its splatter and the soup's path, and has 
   flight = Flight { trampoline: at(3, 1), direction: :west, landing: at(0, 1), moves_left: 2 }
   names: List<Text> = ["Ivy", "Mog"]
   var state = Courier.new(plan)
-  for move in routes.parse("sddsDDw") else panic("not a route") {
+  for move in route("sddsDDw") {
     state = courier.step(plan, state, move).courier
     scene = Scene { palace: plan, courier: state, names, splats: [at(2, 2), at(5, 1), at(0, 0)] }
     check_ghost_everywhere(scene, :in_bowl, `\&/`)

@@ -1,5 +1,4 @@
-import ./samples { route }
-import ./sketch { sketch }
+import ./helpers { route, sketch }
 
 fn two_rooms() -> Palace { sketch(["K4.#..a", "...G..#"]) }
 

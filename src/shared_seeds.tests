@@ -2,8 +2,8 @@
 // test here fails, undo the change to the builder or the menu, rather than pin its new games.
 import fnv
 import ./games { Game }
+import ./helpers { race_for }
 import ./palace { Point, Tile }
-import ./races
 import ./routes
 import ./seeds { Course }
 
@@ -23,7 +23,7 @@ fn symbol(tile: Tile) -> Text {
 
 // Writes out all that a seed decides.
 fn game_for(text: Str) -> Text {
-  game = Game.new(races.generate(seeds.parse(text, 0) else panic("not a seed")))
+  game = Game.new(race_for(text))
   plan = game.race.palace
   var lines = List.filled_by(
     plan.height,

@@ -1,6 +1,4 @@
-import ./races
-import ./seeds { Seed }
-import ./sketch { sketch }
+import ./helpers { race_for, route, sketch }
 
 fn best(rows: [Str]) -> Text? {
   drawn = sketch(rows)
@@ -30,7 +28,7 @@ fn fewest_moves(drawn: Palace, start: Courier, is_goal: fn(Courier) -> Bool) -> 
   while not states.keys().any(state => is_goal(state)) {
     count_before = states.size
     for state in states.keys() {
-      for move in routes.parse("wasdWASD.") else panic("not a route") {
+      for move in route("wasdWASD.") {
         turn = courier.step(drawn, state, move) catch _ { continue }
         if turn.event is not :spilled(_) { states.add(turn.courier) }
       }
@@ -54,7 +52,7 @@ test "the best route is as short as a plain search finds" (tiles: [Symbol; 15]) 
 
 // A sketch has no tilts or long throws, and a hint can start in mid-air or after a spill.
 test "from anywhere in a real palace, a hint's route is as short as a plain search finds" {
-  race = races.generate(Seed { course: :snack, name: "1" })
+  race = race_for("snack-1")
   var state = Courier.new(race.palace)
   for move in race.rival_route {
     for start in [state, Courier { ..state, soup: :spilled }] {
@@ -69,7 +67,7 @@ test "from anywhere in a real palace, a hint's route is as short as a plain sear
 test "the rival of any seed serves in the ticket's order, and wastes no move on the way" (
   number: u32,
 ) {
-  race = races.generate(Seed { course: :snack, name: "{number}" })
+  race = race_for("snack-{number}")
   var state = Courier.new(race.palace), leg_start = state, leg_moves = 0, served = 0
   for move in race.rival_route {
     turn = courier.step(race.palace, state, move)

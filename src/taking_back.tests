@@ -1,31 +1,21 @@
 // Whole sessions in which undo takes back a restart or a new.
-import extra/tui
-import ./commands
 import ./games { Game }
-import ./samples { small_challenge }
-
-// The best route in snack-1, as it's typed and as a challenge.
-const best_moves = "ssASSDwwassawawwWdWDDdsdddSDDWw"
-const best = "snack-1:3367781123321211545884344478851"
+import ./helpers { best_challenge, best_moves, small_challenge, start, type_in }
 
 const taken_back = "That never happened."
 const nothing = "There's nothing to undo."
 
-fn type_in(edit game: Game, text: Str) -> List<Text> {
-  commands.answer(edit game, commands.parse(text), 0).map(line => tui.format_runs(line, :plain))
-}
-
 // What undo should answer, if it leads back to the game as it is now.
 fn undo_answer(take game: Game) -> List<Text> {
-  var lines = type_in(edit game, "")
+  var lines = type_in(edit game, "").lines
   lines.insert(game.race.palace.height, taken_back)
   lines
 }
 
 test "undo takes back a restart, and then the lines before it" {
-  var game = commands.start_game("snack-1", 0), answers = List<List<Text>>()
+  var game = start("snack-1"), answers = List<List<Text>>()
   _ = type_in(edit game, "restart")
-  expect type_in(edit game, "undo") == [nothing]
+  expect type_in(edit game, "undo").lines == [nothing]
 
   for line in ["waasd", "wD", "restart"] {
     answers.push(undo_answer(game))
@@ -33,55 +23,55 @@ test "undo takes back a restart, and then the lines before it" {
   }
 
   _ = type_in(edit game, "restart")
-  for expected in reverse answers { expect type_in(edit game, "undo") == expected }
-  expect type_in(edit game, "undo") == [nothing]
+  for expected in reverse answers { expect type_in(edit game, "undo").lines == expected }
+  expect type_in(edit game, "undo").lines == [nothing]
 }
 
 test "undo takes back a mistyped new, with my friend's challenge and their hidden ghost" {
-  var game = commands.start_game("{best}:Noodle", 0)
+  var game = start("{best_challenge}:Noodle")
   for line in ["waasd", "ghost"] { _ = type_in(edit game, line) }
   expected = undo_answer(game)
   for line in ["new banqet", "name Crouton", "new snack-1:11"] { _ = type_in(edit game, line) }
-  expect type_in(edit game, "undo") == expected
+  expect type_in(edit game, "undo").lines == expected
   expect type_in(edit game, "ghost")
-    .has("Noodle's ghost is 1 west and 6 south of you, and has served 0.")
+    .has_line("Noodle's ghost is 1 west and 6 south of you, and has served 0.")
 
   _ = type_in(edit game, "undo")
   ending = type_in(edit game, best_moves)
-  expect ending.has("You tied with Noodle.")
-    and ending.has("Challenge a friend: soup {best}:Crouton")
+  expect ending.has_line("You tied with Noodle.")
+    and ending.has_line("Challenge a friend: soup {best_challenge}:Crouton")
 }
 
 test "a finished game comes back, signed with the name that I have now" {
-  var game = commands.start_game("snack-1", 0)
+  var game = start("snack-1")
   for line in ["name Ladle", best_moves, "new snack-4", "w", "restart", "name Leek"] {
     _ = type_in(edit game, line)
   }
 
-  expect type_in(edit game, "undo").has("Moves 1 | Rival 37 (served 0) | Waiting: Pip Bao")
-  expect type_in(edit game, "undo").has("Moves 0 | Rival 37 (served 0) | Waiting: Pip Bao")
+  expect type_in(edit game, "undo").has_line("Moves 1 | Rival 37 (served 0) | Waiting: Pip Bao")
+  expect type_in(edit game, "undo").has_line("Moves 0 | Rival 37 (served 0) | Waiting: Pip Bao")
   ending = type_in(edit game, "undo")
-  expect ending.has(taken_back) and ending.has("That's a perfect service.")
-  expect ending.has("Challenge a friend: soup {best}:Leek")
+  expect ending.has_line(taken_back) and ending.has_line("That's a perfect service.")
+  expect ending.has_line("Challenge a friend: soup {best_challenge}:Leek")
 }
 
 test "splatter comes back, and a ghost that I showed afterward doesn't stay" {
-  var game = commands.start_game("snack-1", 0)
+  var game = start("snack-1")
   _ = type_in(edit game, "a..")
   expected = undo_answer(game)
   expect expected.any(line => line.contains("*%*"))
 
   for line in ["restart", "ghost", "new snack-", "new snack-:33"] { _ = type_in(edit game, line) }
-  expect type_in(edit game, "undo") == expected
+  expect type_in(edit game, "undo").lines == expected
 }
 
-table Typed | text: Str {
+table Step  | text: Text {
   wait      | "."
   spill     | "d...."
   finish    | "adsDDwd"
   restart   | "restart"
   seed      | "new snack-1"
-  challenge | "new snack-1:3367781123321211545884344478851:Peas"
+  challenge | "new {best_challenge}:Peas"
   refused   | "new a_b"
   ghost     | "ghost"
   name      | "name Leek"
@@ -89,21 +79,19 @@ table Typed | text: Str {
   undo      | "undo"
 }
 
-type Session = List<Typed> where it.size <= 12
+type Steps = List<Step> where it.size <= 12
 
 // The model keeps a copy of the game from before each line that can be taken back.
-test "undo retraces any session, through all its games, and leaves my name alone" (
-  session: Session,
-) {
+test "undo retraces any session, through all its games, and leaves my name alone" (steps: Steps) {
   set_time_limit(120s)
-  var game = small_challenge(".adsDDwd"), past = List<(Typed, Game)>()
-  for typed in session + List.filled(session.size + 1, Typed.undo) {
+  var game = small_challenge(".adsDDwd"), past = List<(Step, Game)>()
+  for step in steps + List.filled(steps.size + 1, Step.undo) {
     before = game
-    answer = type_in(edit game, typed.text)
-    match typed {
-      :wait | :spill | :finish => if game.moves() > before.moves() { past.push((typed, before)) }
-      :restart => if before.moves() > 0 { past.push((typed, before)) }
-      :seed | :challenge => past.push((typed, before))
+    answer = type_in(edit game, step.text).lines
+    match step {
+      :wait | :spill | :finish => if game.moves() > before.moves() { past.push((step, before)) }
+      :restart => if before.moves() > 0 { past.push((step, before)) }
+      :seed | :challenge => past.push((step, before))
       :refused | :ghost | :name | :unsign => {}
       :undo => if past.pop() is some((line, earlier)) {
         var expected = earlier

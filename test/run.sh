@@ -2,6 +2,10 @@
 # Plays the built program, $PROGRAM. It runs in an empty folder.
 set -e
 
+# The best route in snack-1, as it's typed and as a challenge has it.
+best_moves=ssASSDwwassawawwWdWDDdsdddSDDWw
+best_digits=3367781123321211545884344478851
+
 "$PROGRAM" --help > out
 grep -q SEED out
 
@@ -24,11 +28,11 @@ test "$(grep -c "^There's nothing to undo" out)" -eq 1
 repeat() { head -c "$2" /dev/zero | tr '\0' "$1"; }
 
 # A challenge that's nearly as long as an argument can be.
-"$PROGRAM" "snack-1:$(repeat 9 130000)3367781123321211545884344478851" < /dev/null > out
+"$PROGRAM" "snack-1:$(repeat 9 130000)$best_digits" < /dev/null > out
 grep -q '^Your friend took 130031 moves' out
 
 # A run of a million moves prints a challenge that can be taken up, and tied.
-{ repeat . 1000000; echo ssASSDwwassawawwWdWDDdsdddSDDWw; } > moves
+{ repeat . 1000000; echo "$best_moves"; } > moves
 "$PROGRAM" snack-1 < moves | sed -n 's/^Challenge a friend: soup/new/p' > challenge
 cat challenge moves | "$PROGRAM" snack-2 > out
 grep -q '^Your friend took 1000031 moves' out
@@ -37,7 +41,7 @@ grep -q '^You tied with your friend' out
 # A signed challenge can be pasted into a real shell, or after new.
 soup() { "$PROGRAM" "$@" < /dev/null; }
 signed_by() {
-  printf 'name %s\nssASSDwwassawawwWdWDDdsdddSDDWw\n' "$1" | "$PROGRAM" snack-1 |
+  printf 'name %s\n%s\n' "$1" "$best_moves" | "$PROGRAM" snack-1 |
     sed -n 's/^Challenge a friend: soup //p'
 }
 for name in Noodle 'Mary Ann' Zoë "O'Brien" 'Tom & Jerry' ':-)' '>_<' '$HOME' '"Al" \ *' 'Al -h'; do
@@ -55,8 +59,8 @@ test "$(grep "^N*'s$" out | wc -c)" -eq 1000003
 # A real terminal cuts each of these lines short. None of them may change the game.
 {
   echo waasd
-  echo "new snack-1:$(repeat 9 5000)3367781123321211545884344478851"
-  echo "new snack-1:$(repeat 9 4048)3367781123321211545884344478851:Noodle"
+  echo "new snack-1:$(repeat 9 5000)$best_digits"
+  echo "new snack-1:$(repeat 9 4048)$best_digits:Noodle"
   repeat . 5000
   printf '\n\nquit\n'
 } | timeout 50 script -E never -qec '"$PROGRAM" snack-1' /dev/null > out
