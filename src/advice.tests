@@ -17,15 +17,4 @@ test "a hint doesn't pretend that a lost cause can be saved" {
   expect hint_after("adsDDwd").starts_with("Everyone has been served.")
 }
 
-test "the player is warned after a catch that leaves a customer behind for good" {
-  var game = small_game()
-  start = game.courier()
-  _ = game.play(route("dsDDw"))
-  expect dead_end_warning(game.race.palace, start, game.turns) == no_way_on
-
-  game.restart()
-  _ = game.play(route("adsDDw"))
-  expect dead_end_warning(game.race.palace, start, game.turns) is none
-}
-
 expect rival_route(small_game()) == ["The rival's 9 moves, from the kitchen:", "a..dsDDw d"]

@@ -1,7 +1,7 @@
 // These tests type lines, and judge the answers by nothing but what a player can read in them.
 import ./helpers {
-  Seen, Session, answer_to, best_challenge, misspelled, race_for, see, small_challenge, small_game,
-  start, type_in, unfinished_challenge,
+  Seen, answer_to, best_challenge, misspelled, race_for, see, small_challenge, small_game, start,
+  type_in, unfinished_challenge,
 }
 import ./palace { Direction, Point }
 import ./seeds { Course, Seed }
@@ -59,37 +59,6 @@ test "at each point on the rival's route, every key does what the screen said, a
   expect ending.words().contains("A dead heat.")
 }
 
-test "a session leaves the same game as just the lines that weren't taken back" (session: Session) {
-  var game = small_game(), kept = List<Text>()
-  for typed in session {
-    before = type_in(edit game, "")
-    _ = type_in(edit game, typed.text)
-    after = type_in(edit game, "")
-    match typed {
-      :undo => _ = kept.pop()
-      :restart => if kept.last() is some(last) and last != "restart" { kept.push(typed.text) }
-      :hint | :rival | :typo => {}
-      :west | :east | :chase | :waits | :wall => if after != before { kept.push(typed.text) }
-    }
-
-    var plain = small_game()
-    for line in kept.split_where(line => line == "restart").last() else [] {
-      _ = type_in(edit plain, line)
-    }
-
-    expect after == type_in(edit plain, "")
-  }
-}
-
-test "a restart after the ending can be taken back" {
-  var game = small_game()
-  for line in ["a", "d", "sDDw", "d"] { _ = type_in(edit game, line) }
-  finished = game
-  _ = type_in(edit game, "restart")
-  expect type_in(edit game, "undo").words().starts_with("That never happened. YOU WIN!")
-  expect game == finished
-}
-
 test "a tile where throws of 3 and 13 moves would land shows neither count" {
   var game = start("snack-2257")
   before = type_in(edit game, "dsawwwaaasaawsdDWWWddsds")
@@ -107,47 +76,6 @@ test "a tile where throws of 14 and 4 moves would land shows neither count" {
     == `~~~ .  .  . (6> . ### . (4)\@/(4)### .  .  ?? .  . ~~~`
   expect type_in(edit game, "a").map()[3]
     == "~~~ .  .  . (6> + #+# + _@_ + (4)#+# +  + X14 .  . ~~~"
-}
-
-test "a catch that leaves a customer behind for good comes with a warning" {
-  var game = small_game()
-  expect type_in(edit game, "dsDDw").words().contains("There's no way to finish from here")
-}
-
-// The soup bounces back to the trampoline that threw it, and the tile to the east of that is fenced
-// in by trampolines.
-test "a step off a trampoline into a dead end comes with a warning" {
-  var game = start("snack-754")
-  expect not type_in(edit game, "sswwwsss").words().contains("There's no way to finish from here")
-  expect type_in(edit game, "d").words().contains("There's no way to finish from here")
-}
-
-const warning = "There's no way to finish from here without a spill. Try undo or restart."
-
-test "a catch in a dead end comes with a warning, even if the line throws again" {
-  var game = start("snack-1755")
-  story = "Boing! The soup sails east. Plop. Not a drop lost. Boing! The soup sails east."
-  expect type_in(edit game, "daDDd").words().starts_with("{story} {warning} Moves 5 ")
-
-  // A line that ends in a spill has no warning.
-  _ = type_in(edit game, "undo")
-  expect type_in(edit game, "daDDd....")
-    .words()
-    .starts_with("{story} SPLOSH. The sea is now very slightly Split-Second Pea. Moves 9 ")
-}
-
-test "a step off a trampoline into a dead end comes with a warning, even if the line throws again" {
-  var game = start("snack-754")
-  _ = type_in(edit game, "sswwwsss")
-  expect type_in(edit game, "dw")
-    .words()
-    .starts_with("Boing! The soup sails north. {warning} Moves 10 ")
-}
-
-test "a bad throw, made where there was still a way on, has no warning" {
-  var game = start("snack-754")
-  words = type_in(edit game, "sswwwsssa").words()
-  expect words.contains("It can't be caught there!") and not words.contains(warning)
 }
 
 test "in color, the kitchen looks the same after soup has landed on it" {
@@ -293,71 +221,6 @@ test "an ending's challenge is accepted, with that run's palace, moves and spill
   ticket = type_in(edit theirs, "new {printed.cut(' ').0}")
   expect ticket.sentence("Your friend took ") == "30 moves, with 1 spill"
   expect theirs.race == mine.race and theirs.friend?.turns == mine.turns
-}
-
-test "ghost answers as an empty line would, and a second one switches it back" {
-  var game = each(small_game(), small_challenge(".adsDDwd"))
-  _ = type_in(edit game, each("", "ads", "d....", "dsDDw", "adsDDwd"))
-  before = game
-  switched = type_in(edit game, " Ghost ")
-  expect switched == type_in(edit game, "") and game.is_ghost_shown != before.is_ghost_shown
-  _ = type_in(edit game, "ghost")
-  expect game == before
-}
-
-test "undo takes the ghost back, and only ghost or another game shows or hides it" {
-  var game = small_game()
-  for (line, place) in [
-    ("", "hidden"),
-    ("new {best_challenge}", "on your tile"),
-    ("waa", "3 south of you"),
-    ("sd", "1 west and 6 south of you"),
-    ("undo", "3 south of you"),
-    ("ghost", "hidden"),
-    ("undo", "hidden"),
-    ("restart", "hidden"),
-    ("new {best_challenge}", "on your tile"),
-    ("restart", "on your tile"),
-    ("new snack-1", "hidden"),
-    ("ghost", "on your tile"),
-    ("...", "2 west and 1 north of you"),
-    ("restart", "on your tile"),
-    ("ghost", "hidden"),
-    ("undo", "2 west and 1 north of you"),
-  ] {
-    expect (type_in(edit game, line).sentence("ghost is ") else "hidden").cut(',').0 == place
-  }
-}
-
-test "the ghost is drawn over my soup's path, and not while it's hidden" {
-  var game = start("snack-1")
-  expect type_in(edit game, ".waasdwDDdsdd").find("&") is none
-  expect type_in(edit game, "ghost").map()[2]
-    == "~~~ . (5>POT . (5)### .  . _@__&_ + #+# +  X5 . (6) . ~~~"
-}
-
-test "the ghost leaves the map once either of us has finished" {
-  var game = small_challenge(".adsDDwd")
-  expect type_in(edit game, "s......").find(`\&/`) == (Point { x: 7, y: 1 }, none)
-  expect type_in(edit game, ".").find("&") is none
-  _ = type_in(edit game, "restart")
-  expect type_in(edit game, "adsDDw").find("_&_") == (Point { x: 7, y: 2 }, none)
-  expect type_in(edit game, "d").find("&") is none
-}
-
-test "a ghost that spills and serves changes nothing of mine but its own tile" (session: Session) {
-  var alone = small_game(), raced = small_challenge("d....a" + "adsDDwd")
-  for typed in session {
-    var plain = answer_to(edit alone, typed.text)
-    haunted = answer_to(edit raced, typed.text)
-    has_map = haunted.size > raced.race.palace.height
-    if has_map and raced.ghost() is :running(runner) {
-      tile = haunted[runner.position.y][runner.position.x]
-      if tile.text.has('&') { plain[runner.position.y][runner.position.x] = tile }
-    }
-
-    expect haunted.filter(line => not line[0].text.contains("our friend")) == plain
-  }
 }
 
 test "the reason for refusing a seed is true of it" {

@@ -1,12 +1,67 @@
-// Explores small palaces in full, to check that nobody is left in a dead end without being told.
+// Nobody is left in a dead end without being told, and no warning is false.
+import ./advice
 import ./courier { Courier, Move }
 import ./games { Game }
-import ./helpers { at, route, sketch, start, type_in }
+import ./helpers { at, route, sketch, small_game, start, type_in }
 import ./palace { Direction, Palace, Reach, Tile, Trampoline }
 import ./races { Race }
 import ./routes
 import ./seeds { Seed }
 import ./solver
+
+const warning = "There's no way to finish from here without a spill. Try undo or restart."
+
+test "the player is warned after a catch that leaves a customer behind for good" {
+  var game = small_game()
+  start = game.courier()
+  _ = game.play(route("dsDDw"))
+  expect advice.dead_end_warning(game.race.palace, start, game.turns) == warning
+
+  game.restart()
+  _ = game.play(route("adsDDw"))
+  expect advice.dead_end_warning(game.race.palace, start, game.turns) is none
+}
+
+test "a catch that leaves a customer behind for good comes with a warning" {
+  var game = small_game()
+  expect type_in(edit game, "dsDDw").words().contains("There's no way to finish from here")
+}
+
+// The soup bounces back to the trampoline that threw it, and the tile to the east of that is fenced
+// in by trampolines.
+test "a step off a trampoline into a dead end comes with a warning" {
+  var game = start("snack-754")
+  expect not type_in(edit game, "sswwwsss").words().contains("There's no way to finish from here")
+  expect type_in(edit game, "d").words().contains("There's no way to finish from here")
+}
+
+test "a catch in a dead end comes with a warning, even if the line throws again" {
+  var game = start("snack-1755")
+  story = "Boing! The soup sails east. Plop. Not a drop lost. Boing! The soup sails east."
+  expect type_in(edit game, "daDDd").words().starts_with("{story} {warning} Moves 5 ")
+
+  // A line that ends in a spill has no warning.
+  _ = type_in(edit game, "undo")
+  expect type_in(edit game, "daDDd....")
+    .words()
+    .starts_with("{story} SPLOSH. The sea is now very slightly Split-Second Pea. Moves 9 ")
+}
+
+test "a step off a trampoline into a dead end comes with a warning, even if the line throws again" {
+  var game = start("snack-754")
+  _ = type_in(edit game, "sswwwsss")
+  expect type_in(edit game, "dw")
+    .words()
+    .starts_with("Boing! The soup sails north. {warning} Moves 10 ")
+}
+
+test "a bad throw, made where there was still a way on, has no warning" {
+  var game = start("snack-754")
+  words = type_in(edit game, "sswwwsssa").words()
+  expect words.contains("It can't be caught there!") and not words.contains(warning)
+}
+
+// The rest explores small palaces in full.
 
 fn trampoline(reach: Reach, tilt: Direction? = none) -> Tile {
   :trampoline(Trampoline { reach, tilt })

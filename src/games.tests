@@ -41,17 +41,6 @@ test "the rival keeps pace with the player's moves" {
   expect served == [0, 1, 1, 1, 1, 1, 1, 1, 1, 2, 2]
 }
 
-test "undo takes back a whole line, with its splat, and passes over lines that made no move" {
-  var game = small_game()
-  _ = game.play(route("a"))
-  before = game
-  _ = game.play(route("d...."))
-  _ = game.play(route(each("", "w")))
-  expect game.undo() and game == before
-  expect game.undo() and game == small_game()
-  expect not game.undo()
-}
-
 test "restart goes back to the kitchen, and keeps a game that had a move" (
   lines: List<List<Move>>,
 ) {

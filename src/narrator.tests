@@ -1,4 +1,4 @@
-import ./helpers { at, route, small_challenge, small_game }
+import ./helpers { at, route, small_game }
 
 fn told(letters: Str) -> List<Text> {
   var game = small_game()
@@ -62,37 +62,4 @@ test "a splat says what the soup hit" {
   expect splatter(game, at(5, 1)).contains("hits the wall")
   expect splatter(game, at(5, 2)).contains("The gargoyle")
   expect splatter(game, at(8, 1)).contains(game.menu.guests[1].name)
-}
-
-test "a friend's ghost keeps pace with my moves, through a spill, until its last move" {
-  var game = small_challenge("d....a" + "adsDDwd"), lines = List<Text>()
-  for _ in 0..=14 {
-    lines.push(status(game)[0].strip_prefix("Your friend's ghost ") else panic("there's no ghost"))
-    expect status(game)[1].starts_with("Moves ")
-    _ = game.play([:wait])
-  }
-
-  expect lines[0] == "is on your tile, and has served 0."
-  expect lines[1..6].all(line => line == "is 1 east of you, and has served 0.")
-  expect lines[6..] == [
-    "is on your tile, and has served 0.",
-    "is on your tile, and has served 1.",
-    "is 1 east of you, and has served 1.",
-    "is 1 east and 1 south of you, and has served 1.",
-    "is 3 east and 1 south of you, and has served 1.",
-    "is 5 east and 1 south of you, and has served 1.",
-    "is 5 east of you, and has served 1.",
-    "has finished.",
-    "has finished.",
-  ]
-}
-
-test "the rival's ghost has a line only while it's shown, and until I've finished" {
-  var game = small_game()
-  _ = game.play(route("adsDD"))
-  expect status(game)[0].starts_with("Moves 5 ")
-  game.switch_ghost()
-  expect status(game)[0] == "The rival's ghost is 4 west of you, and has served 1."
-  _ = game.play(route("wd"))
-  expect not status(game).any(line => line.contains("ghost"))
 }

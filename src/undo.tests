@@ -1,6 +1,8 @@
-// Whole sessions in which undo takes back a restart or a new.
+// Taking back a line of moves, a restart or a new.
 import ./games { Game }
-import ./helpers { best_challenge, best_moves, small_challenge, start, type_in }
+import ./helpers {
+  Session, best_challenge, best_moves, route, small_challenge, small_game, start, type_in,
+}
 
 const taken_back = "That never happened."
 const nothing = "There's nothing to undo."
@@ -10,6 +12,48 @@ fn undo_answer(take game: Game) -> List<Text> {
   var lines = type_in(edit game, "").lines
   lines.insert(game.race.palace.height, taken_back)
   lines
+}
+
+test "undo takes back a whole line, with its splat, and passes over lines that made no move" {
+  var game = small_game()
+  _ = game.play(route("a"))
+  before = game
+  _ = game.play(route("d...."))
+  _ = game.play(route(each("", "w")))
+  expect game.undo() and game == before
+  expect game.undo() and game == small_game()
+  expect not game.undo()
+}
+
+test "a restart after the ending can be taken back" {
+  var game = small_game()
+  for line in ["a", "d", "sDDw", "d"] { _ = type_in(edit game, line) }
+  finished = game
+  _ = type_in(edit game, "restart")
+  expect type_in(edit game, "undo").words().starts_with("That never happened. YOU WIN!")
+  expect game == finished
+}
+
+test "a session leaves the same game as just the lines that weren't taken back" (session: Session) {
+  var game = small_game(), kept = List<Text>()
+  for typed in session {
+    before = type_in(edit game, "")
+    _ = type_in(edit game, typed.text)
+    after = type_in(edit game, "")
+    match typed {
+      :undo => _ = kept.pop()
+      :restart => if kept.last() is some(last) and last != "restart" { kept.push(typed.text) }
+      :hint | :rival | :typo => {}
+      :west | :east | :chase | :waits | :wall => if after != before { kept.push(typed.text) }
+    }
+
+    var plain = small_game()
+    for line in kept.split_where(line => line == "restart").last() else [] {
+      _ = type_in(edit plain, line)
+    }
+
+    expect after == type_in(edit plain, "")
+  }
 }
 
 test "undo takes back a restart, and then the lines before it" {
