@@ -1,4 +1,8 @@
-import ./helpers { route, small_game }
+import ./games { Game }
+import ./helpers {
+  best_challenge, is_like, misspelled, race_for, route, small_challenge, small_game, start, type_in,
+  unfinished_challenge,
+}
 import ./seeds { Course }
 
 test "a challenge's seed is read as any other is" {
@@ -53,4 +57,73 @@ test "a route is refused at the first move that's illegal, or that follows the l
 
 test "a legal route is refused if it leaves a customer waiting" {
   expect replay_small(each(".", "adsDDw", "dsDDwd", "ad....")) fails :unfinished
+}
+
+test "an ending's challenge leaves out moves that were refused, dropped or taken back" {
+  var game = small_game()
+  for line in ["..", "restart", ".aw.", "d....", "undo"] { _ = type_in(edit game, line) }
+  expect type_in(edit game, "dsDDwd..").words().contains("friend: soup snack-1:92438814 Type new")
+}
+
+test "a challenge has its seed's palace, menu and rival, and undo and restart keep it" {
+  var game = small_game()
+  expect type_in(edit game, "new {best_challenge}")
+    .words()
+    .contains("You may choose your own. Your friend took 31 moves, with 0 spills.")
+  expect game.race == race_for("snack-1") and game.menu == Game.new(race_for("snack-1")).menu
+
+  fresh = game
+  for line in ["w", "undo", "w", "restart"] { _ = type_in(edit game, line) }
+  expect is_like(game, fresh)
+  _ = type_in(edit game, "new")
+  expect is_like(game, Game.new(race_for("snack-0")))
+}
+
+test "a refused challenge gives the first reason that applies, and changes nothing" {
+  var game = small_challenge("adsDDwd")
+  _ = type_in(edit game, "a")
+  before = game
+  for (text, reason) in [
+    ("snack:33", misspelled),
+    ("a_b:33", misspelled),
+    ("snack-1:", misspelled),
+    ("snack-1:110", misspelled),
+    ("snack-1:11", "move 2 of that challenge can't be made"),
+    ("snack-1:5", "move 1 of that challenge can't be made"),
+    ("{best_challenge}9", "move 32 of that challenge can't be made"),
+    (unfinished_challenge, "that challenge leaves a customer waiting"),
+    ("a_b", "a seed is made of letters, digits and dashes"),
+    ("snack-", "a seed needs a name after its size and dash"),
+    ("Banquet-", "a seed needs a name after its size and dash"),
+    ("snack-:33", misspelled),
+  ] {
+    expect type_in(edit game, "new {text}").lines == ["Sorry, {reason}."]
+    expect game == before
+  }
+}
+
+test "the ending compares just my moves with my friend's, who spilled" {
+  (waits, verdict) = each(
+    (0, "That's a perfect service. You beat your friend by 6 moves."),
+    (5, "takes 7. You beat your friend by 1 move."),
+    (6, "takes 7. You tied with your friend."),
+    (7, "takes 7. Your friend beat you by 1 move."),
+    (8, "takes 7. Your friend beat you by 2 moves."),
+  )
+  var game = small_challenge("d....a" + "adsDDwd")
+  words = type_in(edit game, ".".repeat(waits) + "adsDDwd").words()
+  expect words.contains("{verdict} Challenge a friend: soup snack-1:{"9".repeat(waits)}2438814 ")
+  expect words.contains(if waits == 0 { "YOU WIN!" } else { "The rival wins" })
+}
+
+test "an ending's challenge is accepted, with that run's palace, moves and spills" {
+  var mine = start("snack-0"), theirs = small_game()
+  for line in ["a", "undo", "awdsdDDwdwwaaSA..."] { _ = type_in(edit mine, line) }
+  ending = type_in(edit mine, "AwwaWWdwdDdsDwa")
+  expect ending.sentence("You took ") == "30 moves, with 1 spill"
+
+  printed = ending.sentence("Challenge a friend: soup ") else panic("there's no challenge")
+  ticket = type_in(edit theirs, "new {printed.cut(' ').0}")
+  expect ticket.sentence("Your friend took ") == "30 moves, with 1 spill"
+  expect theirs.race == mine.race and theirs.friend?.turns == mine.turns
 }

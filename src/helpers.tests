@@ -129,3 +129,9 @@ pub fn Seen.sentence(self, opening: Str) -> Text? { (try @words().cut_text(openi
 pub fn Seen.status(self) -> Text {
   @words().cut_text("Moves ").1 else panic("there's no status")
 }
+
+// Whether two games are the same, apart from the games that came before them.
+pub fn is_like(game: Game, other: Game) -> Bool {
+  (game.race, game.menu, game.friend, game.signature, game.is_ghost_shown, game.route)
+    == (other.race, other.menu, other.friend, other.signature, other.is_ghost_shown, other.route)
+}

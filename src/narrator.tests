@@ -1,4 +1,4 @@
-import ./helpers { at, route, small_game }
+import ./helpers { at, route, small_game, start, type_in }
 
 fn told(letters: Str) -> List<Text> {
   var game = small_game()
@@ -62,4 +62,29 @@ test "a splat says what the soup hit" {
   expect splatter(game, at(5, 1)).contains("hits the wall")
   expect splatter(game, at(5, 2)).contains("The gargoyle")
   expect splatter(game, at(8, 1)).contains(game.menu.guests[1].name)
+}
+
+test "a run with a spill is never perfect, and is told why, however many moves it took" {
+  (moves, headline) =
+    each((30, "YOU WIN!"), (33, "YOU WIN!"), (42, "A dead heat."), (43, "The rival wins"))
+  var game = start("snack-0")
+  _ = type_in(edit game, ".".repeat(moves - 30) + "awdsdDDwdwwaaSA")
+  words = type_in(edit game, "AwwaWWdwdDdsDwa").words()
+  score = "You took {moves} moves, with 1 spill. The rival took 42."
+  expect words.contains(headline)
+  expect words.contains("{score} A perfect service has no spill, and takes 33. Challenge a friend")
+}
+
+test "a spill that was taken back doesn't spoil a perfect service" {
+  var game = small_game()
+  expect type_in(edit game, "d....").words().contains("SPLAT.")
+  _ = type_in(edit game, each("undo", "restart"))
+  expect type_in(edit game, "adsDDwd").words().contains("That's a perfect service.")
+}
+
+test "a slower run with no spill is told just the perfect score" {
+  var game = start("snack-1")
+  expect type_in(edit game, "waasdwDDds dddSDDW wsasaAwWAAAS asASSD wwa")
+    .words()
+    .contains("You took 38 moves, with 0 spills. The rival took 38. A perfect service takes 31.")
 }

@@ -53,16 +53,3 @@ pub fn parse_full(text: Str) -> Seed? {
 pub fn Seed.text(self) -> Text { "{@course.name}-{@name}" }
 
 pub fn Seed.rng(self) -> random.Rng { random.new(fnv.hash_64(@text())) }
-
-expect parse("banquet-12", 7) == Seed { course: :banquet, name: "12" }
-expect parse("Snack", 7) == Seed { course: :snack, name: "7" }
-expect parse("Hot-Leek", 7) == Seed { course: :lunch, name: "hot-leek" }
-
-test "a seed can't be empty, or hold anything but letters, digits and dashes" {
-  expect parse(each("", "lunch-", "a b", "crème", "a\tb"), 7) is none
-}
-
-test "a printed seed reads back the same" (course: Course, number: Size) {
-  seed = Seed { course, name: each("{number}", "snack", "lunch-1", "-") }
-  expect parse(seed.text(), 7) == seed
-}

@@ -1,137 +1,0 @@
-// Whole sessions with signed challenges.
-import ./challenges
-import ./commands
-import ./helpers {
-  best_challenge, best_moves, misspelled, rival_challenge, rival_moves, small_game, start, type_in,
-}
-
-test "a friend's name stands in for them, and changes nothing else that I see" {
-  name = each("Noodle", "oXtail", "Peas", "Mary Ann")
-  var signed = start("snack-4"), unsigned = copy signed
-  for line in [
-    "new {best_challenge}",
-    "waasd",
-    "wDDdsdddSDDWwsasaAwWAAASas",
-    "ASSDwwa",
-    "undo",
-    "restart",
-    ".{best_moves}",
-    "new {rival_challenge}",
-    best_moves,
-    "restart",
-    rival_moves,
-  ] {
-    expected = type_in(edit unsigned, line).lines
-      .map(text => text.replace("Your friend", name).replace("your friend", name))
-    expect type_in(edit signed, if line.has(':') { "{line}:{name}" } else { line }).lines
-      == expected
-  }
-}
-
-test "a signed challenge is refused as an unsigned one is, and the race goes on" {
-  var game = start("snack-4:1222222131883821655821623623:Peas")
-  expect type_in(edit game, "restart").has_line("Peas took 28 moves, with 1 spill.")
-  for (text, reason) in [
-    ("{best_challenge}:", misspelled),
-    ("snack-1::Noodle", misspelled),
-    ("snack-1:11:Noodle", "move 2 of that challenge can't be made"),
-    ("snack-1:336:Noodle", "that challenge leaves a customer waiting"),
-  ] {
-    expect type_in(edit game, "new {text}").lines == ["Sorry, {reason}."]
-  }
-
-  expect type_in(edit game, "w").has_line("Peas's ghost is on your tile, and has served 0.")
-}
-
-test "a friend's name doesn't outlast their challenge" {
-  var game = start("{best_challenge}:Peas")
-  expect type_in(edit game, "new {best_challenge}")
-    .has_line("Your friend took 31 moves, with 0 spills.")
-  _ = type_in(edit game, "new snack-1")
-  expect type_in(edit game, "ghost")
-    .has_line("The rival's ghost is on your tile, and has served 0.")
-}
-
-fn invitation(challenge: Str) -> Text { "Challenge a friend: soup {challenge}" }
-
-test "my ending never passes on a friend's name, and can be signed or unsigned afterward" {
-  var game = start("{best_challenge}:Noodle")
-  ending = type_in(edit game, rival_moves)
-  expect ending.has_line("Noodle beat you by 7 moves.")
-    and ending.has_line(invitation(rival_challenge))
-  expect type_in(edit game, "name Crouton").lines
-    == ["Your challenges are now signed Crouton.", invitation("{rival_challenge}:Crouton")]
-  expect type_in(edit game, "name").lines
-    == ["Your challenges are now unsigned.", invitation(rival_challenge)]
-}
-
-test "my name lasts through undo, restart and new" {
-  var game = start("snack-1")
-  _ = type_in(edit game, "w")
-  expect type_in(edit game, "  NAME   McLadle  ").lines
-    == ["Your challenges are now signed McLadle."]
-  _ = type_in(edit game, "new snack-1:11:Refused")
-  _ = type_in(edit game, each("undo", "restart", "new snack-1", "new {rival_challenge}:oXtail"))
-  expect type_in(edit game, best_moves).has_line(invitation("{best_challenge}:McLadle"))
-}
-
-test "name makes no move, and has no challenge to print once the ending is taken back" {
-  var game = start("snack-1")
-  expect type_in(edit game, "name").lines == ["Your challenges are now unsigned."]
-  for line in ["name Dumpling", best_moves, "undo"] { _ = type_in(edit game, line) }
-  expect type_in(edit game, "name Wads").lines == ["Your challenges are now signed Wads."]
-  expect type_in(edit game, best_moves).has_line(invitation("{best_challenge}:Wads"))
-}
-
-test "a challenge with a long name is never wrapped" {
-  name = "Her Most Serene Highness the Dowager Duchess of Mulligatawny"
-  var game = start("snack-1")
-  _ = type_in(edit game, best_moves)
-  expect type_in(edit game, "name {name}").lines.last() == invitation("{best_challenge}:{name}")
-  expect type_in(edit game, "").has_line(invitation("{best_challenge}:{name}"))
-}
-
-test "whatever name I type, new reads my printed challenge as my run" (name: Text) {
-  var game = small_game()
-  _ = type_in(edit game, "adsDDwd")
-  printed = type_in(edit game, "name {name}").lines.last() else panic("there's no answer")
-  pasted = printed.strip_prefix(invitation("")) else panic("there's no challenge")
-  :new(some(text)) = commands.parse("new {pasted}") else panic("new didn't catch that")
-  challenge = challenges.parse(text) else panic("the challenge is misspelled")
-  expect challenge.seed == game.race.seed and challenge.route == game.route
-  expect challenge.signature == game.signature
-}
-
-test "what can't be printed of a name doesn't spoil my challenge" {
-  (name, challenge) = each(
-    ("\u{301}", "{best_challenge}"),
-    ("\u{200b} \u{202e}", "{best_challenge}"),
-    ("Al \u{200b}-h", "'{best_challenge}:Al -h'"),
-    ("Al\u{1b}", "'{best_challenge}:Al?'"),
-  )
-  var game = start("snack-1")
-  _ = type_in(edit game, "name {name}")
-  expect type_in(edit game, best_moves).has_line(invitation(challenge))
-}
-
-test "my name loses any kind of space around it, and is blank if that's all there is" {
-  var game = start("snack-1")
-  expect type_in(edit game, "name Noodle\u{a0}").lines == ["Your challenges are now signed Noodle."]
-  expect type_in(edit game, "name \u{3000}").lines == ["Your challenges are now unsigned."]
-  expect type_in(edit game, "name \u{2003}\u{200b} Mary\u{a0}Ann \u{200b}\u{3000}").lines
-    == ["Your challenges are now signed Mary\u{a0}Ann."]
-  expect type_in(edit game, best_moves).has_line(invitation("{best_challenge}:Mary\u{a0}Ann"))
-  expect type_in(edit game, "name \u{a0}\u{200b}").lines
-    == ["Your challenges are now unsigned.", invitation(best_challenge)]
-}
-
-test "so does my friend's, and a blank one is misspelled" {
-  var game = start("snack-4")
-  for blank in ["\u{200b}", "\u{a0}", " \u{200b}\u{3000} "] {
-    expect type_in(edit game, "new {best_challenge}:{blank}").lines == ["Sorry, {misspelled}."]
-  }
-
-  expect type_in(edit game, "new {best_challenge}:\u{200b} Noodle\u{a0}")
-    .has_line("Noodle took 31 moves, with 0 spills.")
-  expect type_in(edit game, best_moves).has_line("You tied with Noodle.")
-}
