@@ -34,9 +34,40 @@ test "quit ends the game, and nothing after it is read" with scenarios {
   })
 }
 
+const typo = "I didn't catch that. Move with w a s d, or type help.\n"
+
+test "u is undo and QUIT quits, but q is a typo" with scenarios {
+  with_tool(() => {
+    played = run_command("snack-1", input: "rival\nwaasd\nddx\nq\nu\nu\nQUIT\nw\n")
+    expect played.exit_code == 0
+    expect played.stdout.contains(
+      "The rival's 38 moves, from the kitchen:\nwaasdwDDds dddSDDW wsasaAwWAAAS asASSD wwa\n"
+    )
+    expect played.stdout.contains("It lands in 5 moves, 5 east of you.\n\n{typo}{typo}~~~")
+    expect played.stdout.contains("That never happened.\nMoves 0 ")
+    expect played.stdout.ends_with(
+      "There's nothing to undo.\nMind the step. This palace was snack-1.\n"
+    )
+  })
+}
+
+test "input may have a byte-order mark, CR LF and no last line break" with scenarios {
+  with_tool(() => {
+    played = run_command("Hot-Leek", input: "\u{feff}.\r\nrival\r\nnew snack 1\r\n.")
+    expect played == run_command("lunch-hot-leek", input: ".\nrival\nnew snack 1\n.\n")
+    expect played.exit_code == 0 and played.stdout.contains("\nMoves 2 | Rival 79 ")
+    expect played.stdout.contains("""
+      The rival's 79 moves, from the kitchen:
+      awdwAwwdDdwDD aasASSD awdwdDdsD swsSS wdssawdWWa wawaAsA wdddswSSs asaaasdDWDS
+      dwdWWa as
+      {typo}
+      """)
+  })
+}
+
 test "a seed that can't be shared is refused" with scenarios {
   with_tool(() => {
-    refused = run_command("lunch_1")
+    refused = run_command("lunch_1", input: "w\n")
     expect refused.exit_code == 2 and refused.stdout == ""
     expect refused.stderr.contains("letters, digits and dashes")
   })
@@ -85,9 +116,12 @@ test "a name on the command line is shown, but can't control the terminal" with 
 test "only a signed challenge can be several arguments" with scenarios {
   with_tool(() => {
     expect run_command("{best_challenge}:Mary Ann").stdout.contains("Mary Ann took 31 moves")
+    expect run_command("{best_challenge}:Mary 'Ann\nLee'", input: "s\n").stdout
+      .contains("\nMary Ann Lee's ghost is on your tile, and has served 0.\nMoves 1 ")
     for arguments in ["snack 1", "{best_challenge} Ann", "snack {best_challenge}:Ann"] {
-      refused = run_command(arguments)
-      expect refused.exit_code == 2 and refused.stderr.contains("too many arguments")
+      refused = run_command(arguments, input: "w\n")
+      expect refused.exit_code == 2 and refused.stdout == ""
+      expect refused.stderr.contains("too many arguments")
     }
   })
 }
@@ -241,8 +275,7 @@ test "a line of any kind is refused exactly when it's 4,095 bytes or more, on a 
     expect session_with(padded[..4094], has_terminal: true)
       == session_with(command, has_terminal: true)
 
-    refused = session_with("what", has_terminal: true)
-      .replace("I didn't catch that. Move with w a s d, or type help.\n", too_long)
+    refused = session_with("what", has_terminal: true).replace(typo, too_long)
     for size in [4095, 4096, 5000] {
       expect session_with(padded[..size], has_terminal: true) == refused
     }

@@ -118,6 +118,25 @@ test "what can't be printed of a name doesn't spoil my challenge" {
   expect type_in(edit game, best_moves).has_line(invitation(challenge))
 }
 
+test "a name that a shell would misread is quoted, and new takes the quotes off" {
+  var game = start("snack-1")
+  _ = type_in(edit game, best_moves)
+  for (typed, shown, quoted) in [
+    ("Tom & Jerry", "Tom & Jerry", "Tom & Jerry"),
+    ("Al -h", "Al -h", "Al -h"),
+    ("Al\u{1b}", "Al?", "Al?"),
+    ("Al\tDente", "Al Dente", "Al      Dente"),
+    ("O'Brien", "O'Brien", `O'\''Brien`),
+  ] {
+    expect type_in(edit game, "name {typed}").lines
+      == ["Your challenges are now signed {shown}.", invitation("'{best_challenge}:{quoted}'")]
+  }
+
+  expect type_in(edit game, "new '{best_challenge}:O'\\''Brien'")
+    .words()
+    .contains("O'Brien took 31 moves, with 0 spills. O'Brien's ghost is on your tile,")
+}
+
 test "my name loses any kind of space around it, and is blank if that's all there is" {
   var game = start("snack-1")
   expect type_in(edit game, "name Noodle\u{a0}").lines == ["Your challenges are now signed Noodle."]

@@ -1,4 +1,4 @@
-import ./helpers { at, route, small_game, start, type_in }
+import ./helpers { at, best_challenge, best_moves, route, small_game, start, type_in }
 
 fn told(letters: Str) -> List<Text> {
   var game = small_game()
@@ -87,4 +87,44 @@ test "a slower run with no spill is told just the perfect score" {
   expect type_in(edit game, "waasdwDDds dddSDDW wsasaAwWAAAS asASSD wwa")
     .words()
     .contains("You took 38 moves, with 0 spills. The rival took 38. A perfect service takes 31.")
+}
+
+test "in a real palace, a refused move is explained, and the moves before it stand" {
+  var game = start("snack-1")
+  for (line, news) in [
+    ("Dd", "You can't sprint with a full bowl. (2 moves not made.) Moves 0 "),
+    ("wddd.", "A full bowl won't fit through the hatch. (2 moves not made.) Moves 3 "),
+    ("saass.", "The gargoyle smells lunch, and won't let you by. (2 moves not made.) Moves 4 "),
+    ("ssASd.", "Una peers into your empty bowl. (2 moves not made.) Moves 4 "),
+    ("ssASSDwwaa.", "Una couldn't manage another drop. (2 moves not made.) Moves 9 "),
+  ] {
+    expect type_in(edit game, line).words().contains(news)
+    _ = type_in(edit game, "undo")
+  }
+}
+
+test "a whole run is told throw by throw, and no move is made after it" {
+  var game = start("snack-1")
+  verdict = """
+    YOU WIN! The rival hangs up their ladle.
+    You took 31 moves, with 0 spills. The rival took 38.
+    That's a perfect service.
+    Challenge a friend: soup {best_challenge}
+    Type new for another palace, restart to try again, or quit.
+    """
+  throws = `
+    Boing! The soup sails south.
+    Plop. Not a drop lost.
+    You serve Una the court astronomer. "I had it down as a comet."
+    Boing! Boing! The soup sails north.
+    Plop! A double bounce, and not a drop lost.
+    Boing! The soup sails east.
+    Plop. Not a drop lost.
+    You serve Mog the palace catfish. "Nobody I know in it? Splendid."
+    (2 moves not made.)
+    `
+  for (line, news) in [("{best_moves}..", throws), ("w", "(1 move not made.)")] {
+    seen = type_in(edit game, line)
+    expect seen.lines[seen.map().size..].join("\n") == "{news}\n{verdict}\n"
+  }
 }
