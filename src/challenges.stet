@@ -1,19 +1,13 @@
 // A challenge is a seed and the route that finished its palace, written as SEED:DIGITS, or as
 // SEED:DIGITS:NAME if it's signed.
 import ./courier { Courier, Move, Turn }
-import ./names
+import ./names { Name }
 import ./palace { Palace }
 import ./routes
 import ./runs
 import ./seeds { Seed }
 
-pub data Challenge { seed: Seed, route: List<Move>, signature: Signature? = none }
-
-// What a player's friends call them.
-pub type Signature = Text where not it.is_empty() and it == names.tidy(it)
-
-// Returns none if the name is blank.
-pub fn parse_name(text: Str) -> Signature? { Signature.of(names.tidy(text)) }
+pub data Challenge { seed: Seed, route: List<Move>, name: Name? = none }
 
 // Why a challenge is refused. Moves are counted from 1.
 pub type Flaw = misspelled | impossible_move(Size) | unfinished
@@ -30,7 +24,7 @@ pub Flaw is Shown {
 
 pub fn Challenge.text(self) -> Text {
   unsigned = "{@seed.text()}:{routes.to_digits(@route)}"
-  if @signature is some(name) { "{unsigned}:{name}" } else { unsigned }
+  if @name is some(name) { "{unsigned}:{name}" } else { unsigned }
 }
 
 // Whether the word has a second colon, after which everything is a name.
@@ -43,7 +37,7 @@ pub fn parse(text: Str) -> Challenge? {
   Challenge {
     seed: try seeds.parse_full(seed),
     route: try routes.from_digits(digits),
-    signature: if ending is some(name) { try parse_name(name) } else { none },
+    name: if ending is some(name) { try names.parse(name) } else { none },
   }
 }
 

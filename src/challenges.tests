@@ -24,7 +24,7 @@ test "a challenge needs a colon, and a route of nothing but digits from 1 to 9" 
 test "all that follows a second colon is a name, without the spaces around it" {
   name = each("oXtail", "1", ":", "a:b", "Mary Ann", "Zoë")
   space = each("", " \t")
-  expect parse("snack-1:1:{space}{name}{space}")?.signature == name
+  expect parse("snack-1:1:{space}{name}{space}")?.name == name
 }
 
 test "a signed challenge needs a full seed, a route and a name" {
@@ -33,11 +33,7 @@ test "a signed challenge needs a full seed, a route and a name" {
 
 test "a printed challenge reads back the same" (course: Course, first: Move, rest: List<Move>) {
   seed = Seed { course, name: each("0", "snack", "lunch-1", "-") }
-  challenge = Challenge {
-    seed,
-    route: [first] + rest,
-    signature: Signature.of(each("", "Ann", ":1:")),
-  }
+  challenge = Challenge { seed, route: [first] + rest, name: Name.of(each("", "Ann", ":1:")) }
 
   expect parse(challenge.text()) == challenge
 }

@@ -1,8 +1,9 @@
 // Reads a line from the player, and answers it.
 import ./advice
-import ./challenges { Signature }
+import ./challenges
 import ./courier { Move }
 import ./games { Game }
+import ./names { Name }
 import ./narrator
 import ./pasting
 import ./picture
@@ -20,7 +21,7 @@ pub type Command =
   | undo
   | restart
   | new(seed_or_challenge: Text?)
-  | name(Signature?)
+  | name(Name?)
   | help
   | quit
   | unknown
@@ -40,7 +41,7 @@ pub fn parse(line: Str) -> Command {
     ["new", first, ..] if challenges.is_signed(first) =>
       :new(pasting.unquote(after_command(line, "new")))
     ["new", seed] => :new(seed)
-    ["name", ..] => :name(own_name(after_command(line, "name")))
+    ["name", ..] => :name(names.parse_own(after_command(line, "name")))
     ["help" | "?"] => :help
     ["quit"] => :quit
     else => :unknown
@@ -49,12 +50,6 @@ pub fn parse(line: Str) -> Command {
 
 // The rest of a line that starts with this command, with its capitals and its inner spaces.
 fn after_command(line: Str, command: Str) -> Str { line.trim()[command.size..].trim() }
-
-// The player's name is kept as their challenges will print it. It's tidied first too, or white
-// space such as a vertical tab would stay at its ends as a ?.
-fn own_name(typed: Str) -> Signature? {
-  challenges.parse_name(pasting.as_printed(try challenges.parse_name(typed)))
-}
 
 // Starts the game that a seed or a challenge names, for the command line or for `new`.
 pub fn start_game(text: Str, fresh_number: Size) -> Game {
@@ -68,18 +63,16 @@ pub fn start_game(text: Str, fresh_number: Size) -> Game {
   claim if succeeds and challenges.parse(text) is some(challenge) {
     result.race == races.generate(challenge.seed)
       and result.friend?.route == challenge.route
-      and result.friend?.name == challenge.signature
+      and result.friend?.name == challenge.name
   }
 
   claim if succeeds {
-    result.route.is_empty()
-      and (result.friend is not none) == text.has(':')
-      and result.signature is none
+    result.route.is_empty() and (result.friend is not none) == text.has(':') and result.name is none
   }
 
   if text.has(':') {
     challenge = challenges.parse(text) else fail challenges.Flaw.misspelled
-    Game.against_friend(races.generate(challenge.seed), challenge.route, challenge.signature)
+    Game.against_friend(races.generate(challenge.seed), challenge.route, challenge.name)
   } else {
     seed = seeds.parse(text, fresh_number) else fail seeds.flaw(text)
     Game.new(races.generate(seed))
@@ -90,7 +83,7 @@ pub fn start_game(text: Str, fresh_number: Size) -> Game {
 pub proof fn name_changes_no_race(challenge: challenges.Challenge) {
   require not challenge.route.is_empty()
 
-  spec unsigned = challenges.Challenge { ..challenge, signature: none }
+  spec unsigned = challenges.Challenge { ..challenge, name: none }
   claim (start_game(challenge.text(), 0) returns _) == (start_game(unsigned.text(), 0) returns _)
   claim if start_game(challenge.text(), 0) returns named
       and start_game(unsigned.text(), 0) returns plain {
@@ -109,7 +102,7 @@ pub proof fn name_changes_no_race(challenge: challenges.Challenge) {
       and Game.against_friend(
         races.generate(challenge.seed),
         challenge.route,
-        challenge.signature,
+        challenge.name,
       ) returns _
       and Game.against_friend(races.generate(challenge.seed), challenge.route) returns _
   }
@@ -140,7 +133,7 @@ pub fn answer(edit game: Game, command: Command, fresh_number: Size) -> List<Lin
   claim if command is :name(name) {
     game == signed(old game, name)
   } else {
-    game.signature == old game.signature
+    game.name == old game.name
   }
 
   // A line is played or taken back exactly once, and a fresh start is in the kitchen.
@@ -218,7 +211,7 @@ fn played(take game: Game, line: [Move]) -> Game {
   game
 }
 
-fn signed(take game: Game, name: Signature?) -> Game {
+fn signed(take game: Game, name: Name?) -> Game {
   game.sign(name)
   game
 }

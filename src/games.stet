@@ -1,7 +1,8 @@
 // One attempt at a race: the moves made so far, the score, and the way back.
-import ./challenges { Signature }
+import ./challenges
 import ./courier { Courier, Event, Move, Refusal, Turn }
 import ./menu { Menu }
+import ./names { Name }
 import ./palace { Point }
 import ./races { Race }
 import ./runs
@@ -9,8 +10,8 @@ import ./runs
 pub type Game {
   pub readonly race: Race,
   pub readonly menu: Menu,
-  pub readonly friend: Friend? = none,        // in a challenge
-  pub readonly signature: Signature? = none,  // the player's own name
+  pub readonly friend: Friend? = none,  // in a challenge
+  pub readonly name: Name? = none,      // the player's own name
   pub readonly is_ghost_shown: Bool = false,
   pub readonly route: List<Move> = [],  // the moves made, and not taken back
   pub readonly turns: List<Turn> = [],
@@ -35,7 +36,7 @@ pub type Game {
   }
 
 // The run that a challenge asks the player to beat.
-pub data Friend { route: List<Move>, turns: List<Turn>, name: Signature? }
+pub data Friend { route: List<Move>, turns: List<Turn>, name: Name? }
 
 pub fn Friend.spills(self) -> Size { @turns.count(turn => turn.event is :spilled(_)) }
 
@@ -57,11 +58,8 @@ pub fn Game.new(take race: Race) -> Game uses nothing {
   Game { menu: Menu.new(race.seed), race }
 }
 
-pub fn Game.against_friend(
-  take race: Race,
-  take route: List<Move>,
-  take name: Signature? = none,
-) -> Game uses nothing {
+pub fn Game.against_friend(take race: Race, take route: List<Move>, take name: Name? = none) -> Game
+    uses nothing {
   claim succeeds == runs.is_complete(race.palace, route)
   claim if succeeds {
     result.race == race and result.route.is_empty() and result.friend?.route == route
@@ -95,7 +93,7 @@ pub fn Game.splats(self) -> List<Point> {
 pub fn Game.play(edit self, line: [Move]) -> Report {
   claim @race == old @race and @menu == old @menu
   claim @friend == old @friend and @is_ghost_shown == old @is_ghost_shown
-  claim @signature == old @signature and @previous == old @previous
+  claim @name == old @name and @previous == old @previous
 
   // Each move that's reported is counted once, and no other is.
   claim result.events.size + result.skipped == line.size
@@ -143,7 +141,7 @@ pub fn Game.play(edit self, line: [Move]) -> Report {
 pub fn Game.undo(edit self) -> Bool {
   claim result == (old @moves() > 0 or old @previous is not none)
   claim if old @moves() == 0 and old @previous is some(previous) {
-    self == Game { ..previous.value, signature: old @signature }
+    self == Game { ..previous.value, name: old @name }
   } else {
     self == Game { ..old self, route: @route, turns: @turns, line_starts: @line_starts }
       and @route == (old @route)[..(old @line_starts).last() else 0]
@@ -155,7 +153,7 @@ pub fn Game.undo(edit self) -> Bool {
     @turns.truncate(start)
   } else {
     previous = @previous.take() else return false
-    self = Game { ..previous.into_owned(), signature: @signature }
+    self = Game { ..previous.into_owned(), name: @name }
   }
 
   true
@@ -164,7 +162,7 @@ pub fn Game.undo(edit self) -> Bool {
 pub fn Game.restart(edit self) {
   claim @race == old @race and @menu == old @menu and @route.is_empty()
   claim @friend == old @friend and @is_ghost_shown == old @is_ghost_shown
-  claim @signature == old @signature
+  claim @name == old @name
   claim if old @moves() == 0 { self == old self } else { @previous?.value == old self }
 
   if @moves() > 0 {
@@ -174,10 +172,10 @@ pub fn Game.restart(edit self) {
 
 // Leaves this game for another, from which undo leads back. The player keeps their name.
 pub fn Game.switch_to(edit self, take next: Game) {
-  claim self == Game { ..next, signature: old @signature, previous: Frozen.of(old self) }
+  claim self == Game { ..next, name: old @name, previous: Frozen.of(old self) }
 
   left = replace(edit self, next)
-  @signature = left.signature
+  @name = left.name
   @previous = Frozen.of(left)
 }
 
@@ -198,10 +196,10 @@ pub fn Game.rival_served(self) -> Size {
     .count(event => event is :served(_))
 }
 
-pub fn Game.sign(edit self, take name: Signature?) {
-  claim self == Game { ..old self, signature: name }
+pub fn Game.sign(edit self, take name: Name?) {
+  claim self == Game { ..old self, name }
 
-  @signature = name
+  @name = name
 }
 
 pub fn Game.switch_ghost(edit self) {

@@ -132,6 +132,6 @@ pub fn Seen.status(self) -> Text {
 
 // Whether two games are the same, apart from the games that came before them.
 pub fn is_like(game: Game, other: Game) -> Bool {
-  (game.race, game.menu, game.friend, game.signature, game.is_ghost_shown, game.route)
-    == (other.race, other.menu, other.friend, other.signature, other.is_ghost_shown, other.route)
+  (game.race, game.menu, game.friend, game.name, game.is_ghost_shown, game.route)
+    == (other.race, other.menu, other.friend, other.name, other.is_ghost_shown, other.route)
 }

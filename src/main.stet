@@ -5,6 +5,7 @@ import terminal
 import extra/tui
 import ./challenges
 import ./commands { Command }
+import ./names
 import ./narrator
 import ./picture
 import ./screen { Line }
@@ -62,8 +63,7 @@ fn print(lines: [Line]) {
 fn main() -> u8 {
   start = seed_or_challenge() catch e { return cli.report(e) }
 
-  // Unlike a typed line, an argument can have a line break, which would split a name's sentences.
-  var game = commands.start_game(start.replace("\n", " "), fresh_number()) catch reason {
+  var game = commands.start_game(names.on_one_line(start), fresh_number()) catch reason {
     return cli.report(cli.invalid("soup", "{reason}"))
   }
 

@@ -1,8 +1,32 @@
-// The one rule for what's kept of a name, whoever's it is and however it arrives.
+// All that becomes of a name, from how it arrives to what a sentence shows. The player's own comes
+// from the `name` command, and a friend's comes in a challenge.
 import unicode
+import extra/tui
+
+pub type Name = Text where not it.is_empty() and it == tidy(it)
+
+// A friend's name is only tidied. Returns none if it's blank.
+pub fn parse(text: Str) -> Name? { Name.of(tidy(text)) }
+
+// The player's own name is also kept as it prints, so that their challenge is quoted for just what
+// a friend will paste. It's tidied before that too, or white space such as a vertical tab would
+// stay at its ends as a ?.
+pub fn parse_own(typed: Str) -> Name? { parse(as_printed(try parse(typed))) }
+
+// Returns what printing leaves of a name, with spaces for a tab and ? for a control character.
+fn as_printed(name: Str) -> Text { tui.format_runs([tui.Run { text: name }], :plain) }
+
+// Unlike a typed line, the command line can have a line break, which would split the sentences
+// about the friend who's named there.
+pub fn on_one_line(argument: Str) -> Text { argument.replace("\n", " ") }
+
+// What a sentence calls a friend, who may not have signed. A name keeps its own capitals.
+pub fn as_subject(friend: Name?) -> Text { friend else "Your friend" }
+
+pub fn as_object(friend: Name?) -> Text { friend else "your friend" }
 
 // Drops invisible characters, and then the white space at both ends.
-pub fn tidy(name: Str) -> Text {
+fn tidy(name: Str) -> Text {
   var kept = "", previous: Char = ' '
   for char in name.chars {
     if is_invisible(char, previous) { continue }

@@ -103,7 +103,7 @@ test "whatever name I type, new reads my printed challenge as my run" (name: Tex
   :new(some(text)) = commands.parse("new {pasted}") else panic("new didn't catch that")
   challenge = challenges.parse(text) else panic("the challenge is misspelled")
   expect challenge.seed == game.race.seed and challenge.route == game.route
-  expect challenge.signature == game.signature
+  expect challenge.name == game.name
 }
 
 test "what can't be printed of a name doesn't spoil my challenge" {
@@ -169,7 +169,7 @@ fn shown_as_mine(name: Str) -> Text? {
 }
 
 fn shown_from_challenge(text: Str) -> Text? {
-  name = (try challenges.parse(text)).signature
+  name = (try challenges.parse(text)).name
   game = Game.against_friend(small_game().race, route("adsDDwd"), name) catch _ {
     panic("it finishes")
   }
@@ -244,7 +244,7 @@ test "no character that Unicode calls white space or ignorable is a name, or sta
     expect commands.parse("name {char}") == :name(none)
     expect commands.parse("name {char} {char}Al{char} {char}") == :name("Al")
     expect challenges.parse("snack-1:1:{char}") is none
-    expect challenges.parse("snack-1:1:{char} {char}Al{char} {char}")?.signature == "Al"
+    expect challenges.parse("snack-1:1:{char} {char}Al{char} {char}")?.name == "Al"
   }
 }
 
@@ -261,7 +261,7 @@ test "inside a name, invisible characters are dropped and spaces are shown as on
   expect shown_everywhere(name) == ["Al Dente", "Al Dente", "Al Dente"]
 }
 
-// Signature's rule relies on this, or a name that isn't blank could be taken for one that is.
+// Name's rule relies on this, or a name that isn't blank could be taken for one that is.
 test "a tidy name stays as it is" (parts: List<(Invisible, Text)>) {
   name = tidy(parts.map(((index, text)) => invisible[index] + text).join(""))
   expect tidy(name) == name

@@ -1,8 +1,9 @@
 // Puts what happens into words.
 import ./arcs
-import ./challenges { Challenge, Signature }
+import ./challenges { Challenge }
 import ./courier { Event, Flight, Refusal }
 import ./games { Game, Report }
+import ./names { Name }
 import ./palace { Point }
 import ./pasting
 import ./picture
@@ -16,7 +17,7 @@ pub fn ticket(game: Game) -> List<Text> {
   ]
   if game.friend is some(friend) {
     spills = friend.spills().with_noun("spill", "spills")
-    lines.push("{friend.name else "Your friend"} took {friend.route.size} moves, with {spills}.")
+    lines.push("{names.as_subject(friend.name)} took {friend.route.size} moves, with {spills}.")
   }
 
   lines
@@ -115,7 +116,7 @@ pub fn status(game: Game) -> List<Text> {
 }
 
 fn describe_ghost(game: Game) -> Text? {
-  name = if game.friend is some(friend) { friend.name else "Your friend" } else { "The rival" }
+  name = if game.friend is some(friend) { names.as_subject(friend.name) } else { "The rival" }
   match game.ghost() {
     :absent => none
     :finished => "{name}'s ghost has finished."
@@ -175,14 +176,14 @@ fn ending(game: Game, verdict: games.Verdict) -> List<Text> {
 }
 
 // `lead` is how many fewer moves the player took than their friend.
-fn margin(lead: Int, name: Signature?) -> Text {
-  if lead == 0 { return "You tied with {name else "your friend"}." }
+fn margin(lead: Int, name: Name?) -> Text {
+  if lead == 0 { return "You tied with {names.as_object(name)}." }
 
   moves = lead.abs().with_noun("move", "moves")
   if lead > 0 {
-    "You beat {name else "your friend"} by {moves}."
+    "You beat {names.as_object(name)} by {moves}."
   } else {
-    "{name else "Your friend"} beat you by {moves}."
+    "{names.as_subject(name)} beat you by {moves}."
   }
 }
 
@@ -196,11 +197,11 @@ pub fn invitation(game: Game) -> List<Text> {
 pub fn challenge_line(game: Game) -> Text? {
   if not game.courier().is_finished() { return none }
 
-  challenge = Challenge { seed: game.race.seed, route: game.route, signature: game.signature }
+  challenge = Challenge { seed: game.race.seed, route: game.route, name: game.name }
   "Challenge a friend: soup {pasting.quote(challenge.text())}"
 }
 
 pub fn signing(game: Game) -> Text {
-  name = game.signature else return "Your challenges are now unsigned."
+  name = game.name else return "Your challenges are now unsigned."
   "Your challenges are now signed {name}."
 }

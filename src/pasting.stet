@@ -1,9 +1,5 @@
 // A printed challenge has to survive being pasted into a shell or after `new`, whoever signed it.
 import shlex
-import extra/tui
-
-// Returns what printing leaves of a name, with spaces for a tab and ? for a control character.
-pub fn as_printed(name: Str) -> Text { tui.format_runs([tui.Run { text: name }], :plain) }
 
 // Leaves the challenge as it is, if a shell would pass on its words and none looks like an option.
 pub fn quote(challenge: Str) -> Text {

@@ -139,7 +139,7 @@ test "undo retraces any session, through all its games, and leaves my name alone
       :refused | :ghost | :name | :unsign => {}
       :undo => if past.pop() is some((line, earlier)) {
         var expected = earlier
-        expected.sign(before.signature)
+        expected.sign(before.name)
 
         // Within one game, the ghost stays as it's been switched.
         if line is :wait | :spill | :finish and expected.is_ghost_shown != before.is_ghost_shown {
