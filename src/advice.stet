@@ -2,7 +2,6 @@
 import ./courier { Courier, Turn }
 import ./games { Game }
 import ./palace { Palace }
-import ./races
 import ./routes
 import ./solver
 
@@ -13,7 +12,7 @@ pub fn hint(game: Game) -> Text {
   if game.courier().is_finished() { return "Everyone has been served. Put your feet up." }
 
   route = solver.best_route(game.race.palace, game.courier()) else return no_way_on
-  last = races.replay(game.race.palace, game.courier(), route)
+  last = solver.events_along(game.race.palace, game.courier(), route)
       .find_where(event => event is :caught(_) | :served(_) | :refilled)
     else panic("a route ends by serving someone")
   "The cook whispers: {routes.spell(route[..=last])} (you can still finish in {game.moves() + route.size})"
@@ -44,12 +43,12 @@ fn is_one_way(plan: Palace, before: Courier, turn: Turn) -> Bool {
 
 // Breaks the route after each catch, so that it can be read and wrapped. It can still be typed in.
 pub fn rival_route(game: Game) -> List<Text> {
-  route = game.race.rival_route
+  rival = game.race.rival
   var letters = ""
-  for index, event in races.replay(game.race.palace, Courier.new(game.race.palace), route) {
-    letters.add(routes.spell([route[index]]))
-    if event is :caught(_) { letters.add(" ") }
+  for index, turn in rival.turns {
+    letters.add(routes.spell([rival.route[index]]))
+    if turn.event is :caught(_) { letters.add(" ") }
   }
 
-  ["The rival's {route.size} moves, from the kitchen:", letters]
+  ["The rival's {rival.route.size} moves, from the kitchen:", letters]
 }

@@ -1,23 +1,22 @@
 // A challenge is a seed and the route that finished its palace, written as SEED:DIGITS, or as
 // SEED:DIGITS:NAME if it's signed.
-import ./courier { Courier, Move, Turn }
+import ./courier { Move }
 import ./names { Name }
-import ./palace { Palace }
+import ./recordings
 import ./routes
-import ./runs
 import ./seeds { Seed }
 
 pub data Challenge { seed: Seed, route: List<Move>, name: Name? = none }
 
-// Why a challenge is refused. Moves are counted from 1.
-pub type Flaw = misspelled | impossible_move(Size) | unfinished
+// Why a challenge is refused.
+pub type Flaw = misspelled | bad_route(recordings.Flaw)
 
 pub Flaw is Shown {
   fn text(self) -> LogLine {
     match self {
       :misspelled => "a challenge is a full seed, a colon and digits from 1 to 9"
-      :impossible_move(number) => "move {number} of that challenge can't be made"
-      :unfinished => "that challenge leaves a customer waiting"
+      :bad_route(:impossible_move(number)) => "move {number} of that challenge can't be made"
+      :bad_route(:unfinished) => "that challenge leaves a customer waiting"
     }
   }
 }
@@ -45,36 +44,4 @@ pub fn parse(text: Str) -> Challenge? {
 pub proof fn reads_back(challenge: Challenge) {
   require not challenge.route.is_empty()
   claim parse(challenge.text()) == challenge
-}
-
-// Makes the route from the kitchen, and returns its turns if it finishes the palace.
-pub fn replay(plan: Palace, route: [Move]) -> List<Turn> {
-  claim succeeds == runs.is_complete(plan, route)
-  claim if succeeds { runs.is_record(plan, route, result) }
-
-  // A refusal names the first move that can't be made, if there is one.
-  claim if fails flaw {
-    match flaw {
-      :impossible_move(number) => 1 <= number <= route.size
-        and runs.last_turn(plan, route[..number - 1]) is not none
-        and runs.last_turn(plan, route[..number]) is none
-      :unfinished => runs.last_turn(plan, route) is not none
-      :misspelled => false
-    }
-  }
-
-  var state = Courier.new(plan), turns = List<Turn>()
-  for made, move in route {
-    invariant runs.last_turn(plan, route[..made]) is some(last) and last.courier == state
-    invariant runs.is_record(plan, route[..made], turns)
-
-    proof runs.starts_legally(plan, route, made + 1)
-    if state.is_finished() { fail Flaw.impossible_move(made + 1) }
-    turn = courier.step(plan, state, move) catch _ { fail Flaw.impossible_move(made + 1) }
-    turns.push(turn)
-    state = turn.courier
-  }
-
-  if not state.is_finished() { fail Flaw.unfinished }
-  turns
 }

@@ -38,23 +38,6 @@ test "a printed challenge reads back the same" (course: Course, first: Move, res
   expect parse(challenge.text()) == challenge
 }
 
-fn replay_small(letters: Str) -> List<Turn> { replay(small_game().race.palace, route(letters)) }
-
-test "a route may spill and go on" {
-  turns = replay_small("d....a" + "adsDDwd")
-  expect turns.size == 13 and turns[4].event is :spilled(_) and turns[12].event == :served(1)
-}
-
-test "a route is refused at the first move that's illegal, or that follows the last customer" {
-  expect replay_small("w") fails :impossible_move(1)
-  expect replay_small("aaw") fails :impossible_move(2)
-  expect replay_small("adsDDwd" + each(".", "..", "w")) fails :impossible_move(8)
-}
-
-test "a legal route is refused if it leaves a customer waiting" {
-  expect replay_small(each(".", "adsDDw", "dsDDwd", "ad....")) fails :unfinished
-}
-
 test "an ending's challenge leaves out moves that were refused, dropped or taken back" {
   var game = small_game()
   for line in ["..", "restart", ".aw.", "d....", "undo"] { _ = type_in(edit game, line) }
@@ -121,5 +104,5 @@ test "an ending's challenge is accepted, with that run's palace, moves and spill
   printed = ending.sentence("Challenge a friend: soup ") else panic("there's no challenge")
   ticket = type_in(edit theirs, "new {printed.cut(' ').0}")
   expect ticket.sentence("Your friend took ") == "30 moves, with 1 spill"
-  expect theirs.race == mine.race and theirs.friend?.turns == mine.turns
+  expect theirs.race == mine.race and theirs.friend?.run.turns == mine.turns
 }

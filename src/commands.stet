@@ -62,7 +62,7 @@ pub fn start_game(text: Str, fresh_number: Size) -> Game {
 
   claim if succeeds and challenges.parse(text) is some(challenge) {
     result.race == races.generate(challenge.seed)
-      and result.friend?.route == challenge.route
+      and result.friend?.run.route == challenge.route
       and result.friend?.name == challenge.name
   }
 
@@ -72,7 +72,13 @@ pub fn start_game(text: Str, fresh_number: Size) -> Game {
 
   if text.has(':') {
     challenge = challenges.parse(text) else fail challenges.Flaw.misspelled
-    Game.against_friend(races.generate(challenge.seed), challenge.route, challenge.name)
+    Game.against_friend(
+      races.generate(challenge.seed),
+      challenge.route,
+      challenge.name,
+    ) catch flaw {
+      fail challenges.Flaw.bad_route(flaw)
+    }
   } else {
     seed = seeds.parse(text, fresh_number) else fail seeds.flaw(text)
     Game.new(races.generate(seed))
@@ -88,8 +94,8 @@ pub proof fn name_changes_no_race(challenge: challenges.Challenge) {
   claim if start_game(challenge.text(), 0) returns named
       and start_game(unsigned.text(), 0) returns plain {
     named.race == plain.race
-      and named.friend?.route == plain.friend?.route
-      and named.friend?.turns == plain.friend?.turns
+      and named.friend?.run.route == plain.friend?.run.route
+      and named.friend?.run.turns == plain.friend?.run.turns
   }
 
   challenges.reads_back(challenge)

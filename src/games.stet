@@ -1,10 +1,10 @@
 // One attempt at a race: the moves made so far, the score, and the way back.
-import ./challenges
 import ./courier { Courier, Event, Move, Refusal, Turn }
 import ./menu { Menu }
 import ./names { Name }
 import ./palace { Point }
 import ./races { Race }
+import ./recordings { Recording }
 import ./runs
 
 pub type Game {
@@ -31,14 +31,12 @@ pub type Game {
 
   // A friend's score is real: their route finishes this palace, by the player's own rules.
   claim if @friend is some(friend) {
-    runs.is_complete(@race.palace, friend.route)
-      and runs.is_record(@race.palace, friend.route, friend.turns)
+    runs.is_complete(@race.palace, friend.run.route)
+      and runs.is_record(@race.palace, friend.run.route, friend.run.turns)
   }
 
 // The run that a challenge asks the player to beat.
-pub data Friend { route: List<Move>, turns: List<Turn>, name: Name? }
-
-pub fn Friend.spills(self) -> Size { @turns.count(turn => turn.event is :spilled(_)) }
+pub data Friend { run: Frozen<Recording>, name: Name? }
 
 // What came of a line of moves.
 pub data Report {
@@ -58,16 +56,16 @@ pub fn Game.new(take race: Race) -> Game uses nothing {
   Game { menu: Menu.new(race.seed), race }
 }
 
-pub fn Game.against_friend(take race: Race, take route: List<Move>, take name: Name? = none) -> Game
+pub fn Game.against_friend(take race: Race, route: [Move], take name: Name? = none) -> Game
     uses nothing {
   claim succeeds == runs.is_complete(race.palace, route)
   claim if succeeds {
-    result.race == race and result.route.is_empty() and result.friend?.route == route
+    result.race == race and result.route.is_empty() and result.friend?.run.route == route
   }
 
   claim if succeeds { result.is_ghost_shown and result.friend?.name == name }
 
-  friend = Friend { turns: challenges.replay(race.palace, route), route, name }
+  friend = Friend { run: Frozen.of(recordings.record(race.palace, route)), name }
   Game { ..Game.new(race), friend, is_ghost_shown: true }
 }
 
@@ -181,19 +179,13 @@ pub fn Game.switch_to(edit self, take next: Game) {
 
 // Returns none until everyone has been served.
 pub fn Game.verdict(self) -> Verdict? {
-  claim (result == :won) == (@courier().is_finished() and @moves() < @race.rival_route.size)
-  claim (result == :tied) == (@courier().is_finished() and @moves() == @race.rival_route.size)
+  claim (result == :won) == (@courier().is_finished() and @moves() < @race.rival.route.size)
+  claim (result == :tied) == (@courier().is_finished() and @moves() == @race.rival.route.size)
   claim (result is none) == not @courier().is_finished()
 
-  rival_moves = @race.rival_route.size
+  rival_moves = @race.rival.route.size
   if not @courier().is_finished() { return none }
   if @moves() < rival_moves { :won } else if @moves() == rival_moves { :tied } else { :lost }
-}
-
-// How many customers the rival has served, in as many moves as the player has made.
-pub fn Game.rival_served(self) -> Size {
-  races.replay(@race.palace, Courier.new(@race.palace), @race.rival_route.first_items(@moves()))
-    .count(event => event is :served(_))
 }
 
 pub fn Game.sign(edit self, take name: Name?) {
@@ -210,7 +202,7 @@ pub fn Game.switch_ghost(edit self) {
 
 // The friend, or else the rival, after as many moves as the player has made.
 pub fn Game.ghost(self) -> Ghost {
-  spec route = if @friend is some(friend) { friend.route } else { @race.rival_route }
+  spec route = if @friend is some(friend) { friend.run.route } else { @race.rival.route }
   claim (result is :absent) == (not @is_ghost_shown or @courier().is_finished())
   claim if result is :finished { @moves() >= route.size }
   claim if result is :running(runner) {
@@ -218,18 +210,10 @@ pub fn Game.ghost(self) -> Ghost {
   }
 
   if not @is_ghost_shown or @courier().is_finished() { return :absent }
-  if @friend is some(friend) { return @ghost_of(friend.turns) }
 
-  rival_turns = challenges.replay(@race.palace, @race.rival_route) catch _ {
-    panic("the referee accepted the rival's route")
-  }
-
-  @ghost_of(rival_turns)
-}
-
-fn Game.ghost_of(self, turns: [Turn]) -> Ghost {
-  if @moves() >= turns.size { return :finished }
-  :running(turns[..@moves()].last()?.courier else Courier.new(@race.palace))
+  run = @friend?.run else @race.rival
+  if @moves() >= run.turns.size { return :finished }
+  :running(run.turns[..@moves()].last()?.courier else Courier.new(@race.palace))
 }
 
 // Any finished game is accepted as a challenge, with the same moves and spills.
@@ -237,23 +221,23 @@ pub proof fn can_be_raced(game: Game) {
   require game.courier().is_finished()
   claim Game.against_friend(game.race, game.route) returns raced
     and raced.friend is some(friend)
-    and friend.route == game.route
-    and friend.turns == game.turns
+    and friend.run.route == game.route
+    and friend.run.turns == game.turns
 }
 
 // In any race, a player who makes the rival's moves ties, and one who makes the best moves wins.
 pub fn can_be_tied_and_won(race: Race) -> Bool {
   claim result
 
-  verdict_for(race, race.rival_route) == :tied and verdict_for(race, race.best_route) == :won
+  verdict_for(race, race.rival.route) == :tied and verdict_for(race, race.best_route) == :won
 }
 
 // Plays the route as one line of a new game.
 fn verdict_for(race: Race, route: [Move]) -> Verdict? {
   claim if runs.is_clean(race.palace, route) {
     result is not none
-      and (result == :won) == (route.size < race.rival_route.size)
-      and (result == :tied) == (route.size == race.rival_route.size)
+      and (result == :won) == (route.size < race.rival.route.size)
+      and (result == :tied) == (route.size == race.rival.route.size)
   }
 
   var game = Game.new(race)

@@ -31,16 +31,6 @@ test "moves after the last customer aren't counted" {
   expect game.moves() == 7
 }
 
-test "the rival keeps pace with the player's moves" {
-  var game = small_game(), served = List<Size>()
-  for _ in 0..11 {
-    served.push(game.rival_served())
-    _ = game.play([:wait])
-  }
-
-  expect served == [0, 1, 1, 1, 1, 1, 1, 1, 1, 2, 2]
-}
-
 test "restart goes back to the kitchen, and keeps a game that had a move" (
   lines: List<List<Move>>,
 ) {

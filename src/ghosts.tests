@@ -32,6 +32,14 @@ test "a friend's ghost keeps pace with my moves, through a spill, until its last
   ]
 }
 
+test "the rival keeps pace with the player's moves" {
+  var game = small_game()
+  for served in [0, 1, 1, 1, 1, 1, 1, 1, 1, 2, 2] {
+    expect narrator.status(game)[0].contains("| Rival 9 (served {served}) |")
+    _ = game.play([:wait])
+  }
+}
+
 test "the rival's ghost has a line only while it's shown, and until I've finished" {
   var game = small_game()
   _ = game.play(route("adsDD"))

@@ -14,7 +14,7 @@ test "typing the best route wins, and typing the rival's ties" with scenarios {
   with_tool(() => {
     best = run_command("snack-1", input: routes.spell(race.best_route))
     expect best.exit_code == 0 and best.stdout.contains("YOU WIN!")
-    expect run_command("snack-1", input: routes.spell(race.rival_route)).stdout
+    expect run_command("snack-1", input: routes.spell(race.rival.route)).stdout
       .contains("A dead heat.")
   })
 }

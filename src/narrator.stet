@@ -13,11 +13,11 @@ pub fn ticket(game: Game) -> List<Text> {
   var lines: List<Text> = [
     "Palace {game.race.seed.text()}. Today's soup is {game.menu.soup.name}.",
     "On the ticket: {guests}.",
-    "The rival serves them in that order, in {game.race.rival_route.size} moves. You may choose your own.",
+    "The rival serves them in that order, in {game.race.rival.route.size} moves. You may choose your own.",
   ]
   if game.friend is some(friend) {
-    spills = friend.spills().with_noun("spill", "spills")
-    lines.push("{names.as_subject(friend.name)} took {friend.route.size} moves, with {spills}.")
+    spills = friend.run.spills().with_noun("spill", "spills")
+    lines.push("{names.as_subject(friend.name)} took {friend.run.route.size} moves, with {spills}.")
   }
 
   lines
@@ -97,7 +97,7 @@ pub fn status(game: Game) -> List<Text> {
     if state.is_waiting[customer] { waiting.push(guest.name) }
   }
 
-  rival = "Rival {game.race.rival_route.size} (served {game.rival_served()})"
+  rival = "Rival {game.race.rival.route.size} (served {game.race.rival.served_after(game.moves())})"
   var lines = List<Text>()
   if describe_ghost(game) is some(line) { lines.push(line) }
   lines.push("Moves {game.moves()} | {rival} | Waiting: {waiting.join(" ")}")
@@ -162,7 +162,7 @@ fn ending(game: Game, verdict: games.Verdict) -> List<Text> {
   spills = game.splats().size
   var lines: List<Text> = [
     headline,
-    "You took {moves} moves, with {spills.with_noun("spill", "spills")}. The rival took {game.race.rival_route.size}.",
+    "You took {moves} moves, with {spills.with_noun("spill", "spills")}. The rival took {game.race.rival.route.size}.",
     if spills > 0 {
       "A perfect service has no spill, and takes {best}."
     } else if moves == best {
@@ -171,7 +171,10 @@ fn ending(game: Game, verdict: games.Verdict) -> List<Text> {
       "A perfect service takes {best}."
     },
   ]
-  if game.friend is some(friend) { lines.push(margin(friend.route.size - moves, friend.name)) }
+  if game.friend is some(friend) {
+    lines.push(margin(friend.run.route.size - moves, friend.name))
+  }
+
   lines
 }
 

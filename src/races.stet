@@ -1,8 +1,9 @@
 // Turns a seed into a palace that's worth playing, with a rival to race.
 import ./arcs
-import ./courier { Courier, Event, Move }
+import ./courier { Courier, Move }
 import ./furnish
 import ./palace { Palace }
+import ./recordings { Recording }
 import ./runs
 import ./seeds { Course, Seed }
 import ./solver
@@ -10,18 +11,19 @@ import ./solver
 pub type Race {
   pub readonly seed: Seed,
   pub readonly palace: Palace,
-  pub readonly rival_route: List<Move>,
+  pub readonly rival: Frozen<Recording>,
   pub readonly best_route: List<Move>,
 }
-  claim runs.is_clean(@palace, @rival_route)
+  claim runs.is_clean(@palace, @rival.route)
+  claim runs.is_record(@palace, @rival.route, @rival.turns)
   claim runs.is_clean(@palace, @best_route)
-  claim @best_route.size < @rival_route.size
+  claim @best_route.size < @rival.route.size
 
 // The referee, who trusts neither the builder nor the solver. Returns none unless both routes hold.
 pub fn Race.refereed(
   take seed: Seed,
   take palace: Palace,
-  take rival_route: List<Move>,
+  rival_route: [Move],
   take best_route: List<Move>,
 ) -> Race? {
   claim (result is not none)
@@ -31,13 +33,14 @@ pub fn Race.refereed(
   claim if result is some(race) {
     race.seed == seed
       and race.palace == palace
-      and race.rival_route == rival_route
+      and race.rival.route == rival_route
       and race.best_route == best_route
   }
 
   if not is_clean_run(palace, rival_route) or not is_clean_run(palace, best_route) { return none }
   if best_route.size >= rival_route.size { return none }
-  Race { seed, palace, rival_route, best_route }
+  rival = recordings.record(palace, rival_route) catch _ { return none }
+  Race { seed, palace, rival: Frozen.of(rival), best_route }
 }
 
 // Whether every move is legal, nothing is spilled, and the last move serves the last customer.
@@ -94,7 +97,7 @@ fn is_fair(rival_moves: Size, best_moves: Size) -> Bool {
 // Whether the route is short enough for the course, with enough throws and a long combination.
 fn is_lively(course: Course, plan: Palace, route: [Move]) -> Bool {
   var bounce_counts = List<Size>()
-  for event in replay(plan, Courier.new(plan), route) {
+  for event in solver.events_along(plan, Courier.new(plan), route) {
     :threw(flight) = event else continue
     bounce_counts.push(arcs.trace_throw(plan, flight.trampoline, flight.direction).bounces.size)
   }
@@ -102,16 +105,4 @@ fn is_lively(course: Course, plan: Palace, route: [Move]) -> Bool {
   route.size <= course.moves
     and bounce_counts.size >= course.throws
     and bounce_counts.any(count => count >= course.bounces)
-}
-
-// Returns the event of each move in a route that's known to be legal.
-pub fn replay(plan: Palace, start: Courier, route: [Move]) -> List<Event> {
-  var state = start, events = List<Event>()
-  for move in route {
-    turn = courier.step(plan, state, move) catch _ { panic("the solver makes legal moves") }
-    events.push(turn.event)
-    state = turn.courier
-  }
-
-  events
 }

@@ -44,7 +44,7 @@ test "a seed makes the same race each time, and another seed makes another" {
 
 // Players share seeds, so this shouldn't change without a good reason.
 test "a seed still makes the race that it always has" {
-  expect generate(Seed { course: :snack, name: "1" }).rival_route
+  expect generate(Seed { course: :snack, name: "1" }).rival.route
     == route("waasdwDDds dddSDDW wsasaAwWAAAS asASSD wwa")
 }
 

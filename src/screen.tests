@@ -34,7 +34,7 @@ fn check_move(before: Seen, key: Str, after: Seen) {
 test "at each point on the rival's route, every key does what the screen said, and can be undone" {
   set_time_limit(120s)
   var game = Game.new(races.generate(Seed { course: each(Course.all), name: "7" }))
-  route = routes.spell(game.race.rival_route)
+  route = routes.spell(game.race.rival.route)
   for made in 0..route.size - 1 {
     before = type_in(edit game, "")
     for key in "w a s d W A S D .".words() {

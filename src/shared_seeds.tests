@@ -31,7 +31,7 @@ fn game_for(text: Str) -> Text {
   )
   lines.push("start {plan.kitchen.x}, {plan.kitchen.y}")
   lines.push("{game.menu.soup.name} for {game.menu.guests.map(guest => guest.name).join(" ")}")
-  lines.push("rival {routes.spell(game.race.rival_route)}")
+  lines.push("rival {routes.spell(game.race.rival.route)}")
   lines.push("best {routes.spell(game.race.best_route)}")
   lines.join("\n")
 }

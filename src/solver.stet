@@ -1,5 +1,5 @@
 // Finds shortest routes that spill nothing.
-import ./courier { Courier, Move }
+import ./courier { Courier, Event, Move }
 import ./palace { Palace, max_customers }
 import ./routes
 
@@ -37,6 +37,18 @@ pub fn can_serve_on_foot(palace: Palace) -> Bool {
   }
 
   false
+}
+
+// Returns the event of each move in a route that was found here, and so is legal.
+pub fn events_along(plan: Palace, start: Courier, route: [Move]) -> List<Event> {
+  var state = start, events = List<Event>()
+  for move in route {
+    turn = courier.step(plan, state, move) catch _ { panic("the solver makes legal moves") }
+    events.push(turn.event)
+    state = turn.courier
+  }
+
+  events
 }
 
 // Searches breadth first, and returns the route with the state that it ends in.

@@ -54,7 +54,7 @@ test "the best route is as short as a plain search finds" (tiles: [Symbol; 15]) 
 test "from anywhere in a real palace, a hint's route is as short as a plain search finds" {
   race = race_for("snack-1")
   var state = Courier.new(race.palace)
-  for move in race.rival_route {
+  for move in race.rival.route {
     for start in [state, Courier { ..state, soup: :spilled }] {
       expect best_route(race.palace, start).map(route => route.size)
         == fewest_moves(race.palace, start, reached => reached.is_finished())
@@ -69,7 +69,7 @@ test "the rival of any seed serves in the ticket's order, and wastes no move on 
 ) {
   race = race_for("snack-{number}")
   var state = Courier.new(race.palace), leg_start = state, leg_moves = 0, served = 0
-  for move in race.rival_route {
+  for move in race.rival.route {
     turn = courier.step(race.palace, state, move)
     state = copy turn.courier
     leg_moves += 1
