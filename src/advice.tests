@@ -20,17 +20,18 @@ test "a hint doesn't pretend that a lost cause can be saved" {
 expect rival_route(small_game()) == ["The rival's 9 moves, from the kitchen:", "a..dsDDw d"]
 
 test "hints follow a bad throw, its spill and the refill, and end with the game" {
-  var game = start("snack-1")
-  _ = type_in(edit game, "a")
-  expect type_in(edit game, "hint").lines == [no_way_on]
-  expect type_in(edit game, "..w")
+  var sitting = start("snack-1")
+  _ = type_in(edit sitting, "a")
+  expect type_in(edit sitting, "hint").lines == [no_way_on]
+  expect type_in(edit sitting, "..w")
     .words()
     .starts_with("SPLOSH. The sea is now very slightly Near-Miso. (1 move not made.) Moves 3 ")
-  expect type_in(edit game, "hint").lines == ["The cook whispers: d (you can still finish in 35)"]
-  expect type_in(edit game, "d")
+  expect type_in(edit sitting, "hint").lines
+    == ["The cook whispers: d (you can still finish in 35)"]
+  expect type_in(edit sitting, "d")
     .words()
     .starts_with("The cook sighs, and fills your bowl. Moves 4 ")
 
-  for line in ["restart", best_moves] { _ = type_in(edit game, line) }
-  expect type_in(edit game, "hint").lines == ["Everyone has been served. Put your feet up."]
+  for line in ["restart", best_moves] { _ = type_in(edit sitting, line) }
+  expect type_in(edit sitting, "hint").lines == ["Everyone has been served. Put your feet up."]
 }

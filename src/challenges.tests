@@ -1,6 +1,6 @@
 import ./games { Game }
 import ./helpers {
-  best_challenge, is_like, misspelled, race_for, route, small_challenge, small_game, start, type_in,
+  best_challenge, misspelled, race_for, route, small_challenge, small_sitting, start, type_in,
   unfinished_challenge,
 }
 import ./seeds { Course }
@@ -39,29 +39,32 @@ test "a printed challenge reads back the same" (course: Course, first: Move, res
 }
 
 test "an ending's challenge leaves out moves that were refused, dropped or taken back" {
-  var game = small_game()
-  for line in ["..", "restart", ".aw.", "d....", "undo"] { _ = type_in(edit game, line) }
-  expect type_in(edit game, "dsDDwd..").words().contains("friend: soup snack-1:92438814 Type new")
+  var sitting = small_sitting()
+  for line in ["..", "restart", ".aw.", "d....", "undo"] { _ = type_in(edit sitting, line) }
+  expect type_in(edit sitting, "dsDDwd..")
+    .words()
+    .contains("friend: soup snack-1:92438814 Type new")
 }
 
 test "a challenge has its seed's palace, menu and rival, and undo and restart keep it" {
-  var game = small_game()
-  expect type_in(edit game, "new {best_challenge}")
+  var sitting = small_sitting()
+  expect type_in(edit sitting, "new {best_challenge}")
     .words()
     .contains("You may choose your own. Your friend took 31 moves, with 0 spills.")
-  expect game.race == race_for("snack-1") and game.menu == Game.new(race_for("snack-1")).menu
+  expect sitting.game.race == race_for("snack-1")
+    and sitting.game.menu == Game.new(race_for("snack-1")).menu
 
-  fresh = game
-  for line in ["w", "undo", "w", "restart"] { _ = type_in(edit game, line) }
-  expect is_like(game, fresh)
-  _ = type_in(edit game, "new")
-  expect is_like(game, Game.new(race_for("snack-0")))
+  fresh = sitting.game
+  for line in ["w", "undo", "w", "restart"] { _ = type_in(edit sitting, line) }
+  expect sitting.game == fresh
+  _ = type_in(edit sitting, "new")
+  expect sitting.game == Game.new(race_for("snack-0")) and sitting.name is none
 }
 
 test "a refused challenge gives the first reason that applies, and changes nothing" {
-  var game = small_challenge("adsDDwd")
-  _ = type_in(edit game, "a")
-  before = game
+  var sitting = small_challenge("adsDDwd")
+  _ = type_in(edit sitting, "a")
+  before = sitting
   for (text, reason) in [
     ("snack:33", misspelled),
     ("a_b:33", misspelled),
@@ -76,8 +79,8 @@ test "a refused challenge gives the first reason that applies, and changes nothi
     ("Banquet-", "a seed needs a name after its size and dash"),
     ("snack-:33", misspelled),
   ] {
-    expect type_in(edit game, "new {text}").lines == ["Sorry, {reason}."]
-    expect game == before
+    expect type_in(edit sitting, "new {text}").lines == ["Sorry, {reason}."]
+    expect sitting == before
   }
 }
 
@@ -89,14 +92,14 @@ test "the ending compares just my moves with my friend's, who spilled" {
     (7, "takes 7. Your friend beat you by 1 move."),
     (8, "takes 7. Your friend beat you by 2 moves."),
   )
-  var game = small_challenge("d....a" + "adsDDwd")
-  words = type_in(edit game, ".".repeat(waits) + "adsDDwd").words()
+  var sitting = small_challenge("d....a" + "adsDDwd")
+  words = type_in(edit sitting, ".".repeat(waits) + "adsDDwd").words()
   expect words.contains("{verdict} Challenge a friend: soup snack-1:{"9".repeat(waits)}2438814 ")
   expect words.contains(if waits == 0 { "YOU WIN!" } else { "The rival wins" })
 }
 
 test "an ending's challenge is accepted, with that run's palace, moves and spills" {
-  var mine = start("snack-0"), theirs = small_game()
+  var mine = start("snack-0"), theirs = small_sitting()
   for line in ["a", "undo", "awdsdDDwdwwaaSA..."] { _ = type_in(edit mine, line) }
   ending = type_in(edit mine, "AwwaWWdwdDdsDwa")
   expect ending.sentence("You took ") == "30 moves, with 1 spill"
@@ -104,5 +107,5 @@ test "an ending's challenge is accepted, with that run's palace, moves and spill
   printed = ending.sentence("Challenge a friend: soup ") else panic("there's no challenge")
   ticket = type_in(edit theirs, "new {printed.cut(' ').0}")
   expect ticket.sentence("Your friend took ") == "30 moves, with 1 spill"
-  expect theirs.race == mine.race and theirs.friend?.run.turns == mine.turns
+  expect theirs.game.race == mine.game.race and theirs.game.friend?.run.turns == mine.game.turns
 }

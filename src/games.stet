@@ -11,12 +11,10 @@ pub type Game {
   pub readonly race: Race,
   pub readonly menu: Menu,
   pub readonly friend: Friend? = none,  // in a challenge
-  pub readonly name: Name? = none,      // the player's own name
   pub readonly is_ghost_shown: Bool = false,
   pub readonly route: List<Move> = [],  // the moves made, and not taken back
   pub readonly turns: List<Turn> = [],
   line_starts: List<Size> = [],  // how many turns came before each line that made a move
-  pub readonly previous: Frozen<Game>? = none,  // as it was left, by `restart` or `new`
 }
   // There's one turn for each move, and it's what the rules make of the moves so far.
   claim @turns.size == @route.size
@@ -91,7 +89,6 @@ pub fn Game.splats(self) -> List<Point> {
 pub fn Game.play(edit self, line: [Move]) -> Report {
   claim @race == old @race and @menu == old @menu
   claim @friend == old @friend and @is_ghost_shown == old @is_ghost_shown
-  claim @name == old @name and @previous == old @previous
 
   // Each move that's reported is counted once, and no other is.
   claim result.events.size + result.skipped == line.size
@@ -134,47 +131,25 @@ pub fn Game.play(edit self, line: [Move]) -> Report {
   Report { skipped: line.size - events.size, events, refusal: none }
 }
 
-// Takes back the last line of moves, or else the `restart` or `new` that began this game. Returns
-// false if there's neither.
-pub fn Game.undo(edit self) -> Bool {
-  claim result == (old @moves() > 0 or old @previous is not none)
-  claim if old @moves() == 0 and old @previous is some(previous) {
-    self == Game { ..previous.value, name: old @name }
-  } else {
-    self == Game { ..old self, route: @route, turns: @turns, line_starts: @line_starts }
-      and @route == (old @route)[..(old @line_starts).last() else 0]
-      and @line_starts == (old @line_starts)[..max(old @line_starts.size - 1, 0)]
-  }
+// Takes back the last line that made a move. Returns false if there's none.
+pub fn Game.undo_line(edit self) -> Bool {
+  claim result == (old @moves() > 0)
+  claim self == Game { ..old self, route: @route, turns: @turns, line_starts: @line_starts }
+  claim @route == (old @route)[..(old @line_starts).last() else 0]
+  claim @line_starts == (old @line_starts)[..max(old @line_starts.size - 1, 0)]
 
-  if @line_starts.pop() is some(start) {
-    @route.truncate(start)
-    @turns.truncate(start)
-  } else {
-    previous = @previous.take() else return false
-    self = Game { ..previous.into_owned(), name: @name }
-  }
-
+  start = @line_starts.pop() else return false
+  @route.truncate(start)
+  @turns.truncate(start)
   true
 }
 
-pub fn Game.restart(edit self) {
-  claim @race == old @race and @menu == old @menu and @route.is_empty()
-  claim @friend == old @friend and @is_ghost_shown == old @is_ghost_shown
-  claim @name == old @name
-  claim if old @moves() == 0 { self == old self } else { @previous?.value == old self }
+// Returns a new attempt at the same race.
+pub fn Game.restarted(self) -> Game {
+  claim result.race == @race and result.menu == @menu and result.route.is_empty()
+  claim result.friend == @friend and result.is_ghost_shown == @is_ghost_shown
 
-  if @moves() > 0 {
-    @switch_to(Game { ..self, route: [], turns: [], line_starts: [] })
-  }
-}
-
-// Leaves this game for another, from which undo leads back. The player keeps their name.
-pub fn Game.switch_to(edit self, take next: Game) {
-  claim self == Game { ..next, name: old @name, previous: Frozen.of(old self) }
-
-  left = replace(edit self, next)
-  @name = left.name
-  @previous = Frozen.of(left)
+  Game { ..self, route: [], turns: [], line_starts: [] }
 }
 
 // Returns none until everyone has been served.
@@ -186,12 +161,6 @@ pub fn Game.verdict(self) -> Verdict? {
   rival_moves = @race.rival.route.size
   if not @courier().is_finished() { return none }
   if @moves() < rival_moves { :won } else if @moves() == rival_moves { :tied } else { :lost }
-}
-
-pub fn Game.sign(edit self, take name: Name?) {
-  claim self == Game { ..old self, name }
-
-  @name = name
 }
 
 pub fn Game.switch_ghost(edit self) {

@@ -31,15 +31,4 @@ test "moves after the last customer aren't counted" {
   expect game.moves() == 7
 }
 
-test "restart goes back to the kitchen, and keeps a game that had a move" (
-  lines: List<List<Move>>,
-) {
-  var game = small_game()
-  for line in lines { _ = game.play(line) }
-  before = game
-  game.restart()
-  expect game
-    == Game { ..small_game(), previous: if before.moves() > 0 { Frozen.of(before) } else { none } }
-}
-
 expect can_be_tied_and_won(small_game().race)

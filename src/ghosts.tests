@@ -1,20 +1,21 @@
 // Racing a friend's ghost or the rival's. picture.tests has what a ghost may cover on the map.
 import ./helpers {
   Session, answer_to, best_challenge, best_moves, rival_challenge, rival_moves, route, see,
-  small_challenge, small_game, start, type_in, unfinished_challenge,
+  small_challenge, small_game, small_sitting, start, type_in, unfinished_challenge,
 }
 import ./narrator
 import ./palace { Point }
 import ./screen
 
 test "a friend's ghost keeps pace with my moves, through a spill, until its last move" {
-  var game = small_challenge("d....a" + "adsDDwd"), lines = List<Text>()
+  var sitting = small_challenge("d....a" + "adsDDwd"), lines = List<Text>()
   for _ in 0..=14 {
     lines.push(
-      narrator.status(game)[0].strip_prefix("Your friend's ghost ") else panic("there's no ghost")
+      narrator.status(sitting.game)[0].strip_prefix("Your friend's ghost ")
+        else panic("there's no ghost")
     )
-    expect narrator.status(game)[1].starts_with("Moves ")
-    _ = game.play([:wait])
+    expect narrator.status(sitting.game)[1].starts_with("Moves ")
+    _ = sitting.game.play([:wait])
   }
 
   expect lines[0] == "is on your tile, and has served 0."
@@ -51,17 +52,18 @@ test "the rival's ghost has a line only while it's shown, and until I've finishe
 }
 
 test "ghost answers as an empty line would, and a second one switches it back" {
-  var game = each(small_game(), small_challenge(".adsDDwd"))
-  _ = type_in(edit game, each("", "ads", "d....", "dsDDw", "adsDDwd"))
-  before = game
-  switched = type_in(edit game, " Ghost ")
-  expect switched == type_in(edit game, "") and game.is_ghost_shown != before.is_ghost_shown
-  _ = type_in(edit game, "ghost")
-  expect game == before
+  var sitting = each(small_sitting(), small_challenge(".adsDDwd"))
+  _ = type_in(edit sitting, each("", "ads", "d....", "dsDDw", "adsDDwd"))
+  before = sitting
+  switched = type_in(edit sitting, " Ghost ")
+  expect switched == type_in(edit sitting, "")
+    and sitting.game.is_ghost_shown != before.game.is_ghost_shown
+  _ = type_in(edit sitting, "ghost")
+  expect sitting == before
 }
 
 test "undo takes the ghost back, and only ghost or another game shows or hides it" {
-  var game = small_game()
+  var sitting = small_sitting()
   for (line, place) in [
     ("", "hidden"),
     ("new {best_challenge}", "on your tile"),
@@ -80,33 +82,33 @@ test "undo takes the ghost back, and only ghost or another game shows or hides i
     ("ghost", "hidden"),
     ("undo", "2 west and 1 north of you"),
   ] {
-    expect (type_in(edit game, line).sentence("ghost is ") else "hidden").cut(',').0 == place
+    expect (type_in(edit sitting, line).sentence("ghost is ") else "hidden").cut(',').0 == place
   }
 }
 
 test "the ghost is drawn over my soup's path, and not while it's hidden" {
-  var game = start("snack-1")
-  expect type_in(edit game, ".waasdwDDdsdd").find("&") is none
-  expect type_in(edit game, "ghost").map()[2]
+  var sitting = start("snack-1")
+  expect type_in(edit sitting, ".waasdwDDdsdd").find("&") is none
+  expect type_in(edit sitting, "ghost").map()[2]
     == "~~~ . (5>POT . (5)### .  . _@__&_ + #+# +  X5 . (6) . ~~~"
 }
 
 test "the ghost leaves the map once either of us has finished" {
-  var game = small_challenge(".adsDDwd")
-  expect type_in(edit game, "s......").find(`\&/`) == (Point { x: 7, y: 1 }, none)
-  expect type_in(edit game, ".").find("&") is none
-  _ = type_in(edit game, "restart")
-  expect type_in(edit game, "adsDDw").find("_&_") == (Point { x: 7, y: 2 }, none)
-  expect type_in(edit game, "d").find("&") is none
+  var sitting = small_challenge(".adsDDwd")
+  expect type_in(edit sitting, "s......").find(`\&/`) == (Point { x: 7, y: 1 }, none)
+  expect type_in(edit sitting, ".").find("&") is none
+  _ = type_in(edit sitting, "restart")
+  expect type_in(edit sitting, "adsDDw").find("_&_") == (Point { x: 7, y: 2 }, none)
+  expect type_in(edit sitting, "d").find("&") is none
 }
 
 test "a ghost that spills and serves changes nothing of mine but its own tile" (session: Session) {
-  var alone = small_game(), raced = small_challenge("d....a" + "adsDDwd")
+  var alone = small_sitting(), raced = small_challenge("d....a" + "adsDDwd")
   for typed in session {
     var plain = answer_to(edit alone, typed.text)
     haunted = answer_to(edit raced, typed.text)
-    has_map = haunted.size > raced.race.palace.height
-    if has_map and raced.ghost() is :running(runner) {
+    has_map = haunted.size > raced.game.race.palace.height
+    if has_map and raced.game.ghost() is :running(runner) {
       tile = haunted[runner.position.y][runner.position.x]
       if tile.text.has('&') { plain[runner.position.y][runner.position.x] = tile }
     }
@@ -117,9 +119,9 @@ test "a ghost that spills and serves changes nothing of mine but its own tile" (
 
 // Plays a whole session, and lists every line that shows a challenge or a ghost.
 fn session(text: Str, typed: [Str]) -> Text {
-  var game = start(text)
-  var lines = screen.board(game, narrator.ticket(game))
-  for line in typed { lines.append(answer_to(edit game, line)) }
+  var sitting = start(text)
+  var lines = screen.board(sitting, narrator.ticket(sitting.game))
+  for line in typed { lines.append(answer_to(edit sitting, line)) }
 
   see(lines).lines
     .filter(line => ["friend", "ghost", "&", "Sorry"].any(word => line.contains(word)))

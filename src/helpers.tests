@@ -9,6 +9,7 @@ import ./races { Race }
 import ./routes
 import ./screen { Line }
 import ./seeds { Seed }
+import ./sittings { Sitting }
 
 // Each character is a tile: K is the kitchen, # a wall, H a hatch, G a gargoyle, a digit a flat
 // trampoline, and a to e are customers. A rim of sea is added, so the first tile is at (1, 1).
@@ -48,8 +49,11 @@ pub fn small_game() -> Game {
   Game.new(race else panic("the sample's routes are clean"))
 }
 
-pub fn small_challenge(letters: Str) -> Game {
-  Game.against_friend(small_game().race, route(letters))
+pub fn small_sitting() -> Sitting { Sitting.new(small_game()) }
+
+// The small game, against a friend who made these moves.
+pub fn small_challenge(letters: Str) -> Sitting {
+  Sitting.new(Game.against_friend(small_game().race, route(letters)))
 }
 
 // In the small game, these serve, throw, chase, spill, refill and walk into walls.
@@ -84,15 +88,15 @@ pub fn race_for(seed: Str) -> Race {
 }
 
 // Starts a seed or a challenge, as the command line does.
-pub fn start(text: Str) -> Game { commands.start_game(text, 0) }
+pub fn start(text: Str) -> Sitting { Sitting.new(commands.start_game(text, 0)) }
 
 // Types a line, and returns the answer in its colors.
-pub fn answer_to(edit game: Game, text: Str) -> List<Line> {
-  commands.answer(edit game, commands.parse(text), 0)
+pub fn answer_to(edit sitting: Sitting, text: Str) -> List<Line> {
+  commands.answer(edit sitting, commands.parse(text), 0)
 }
 
 // Types a line, and returns what a player can read of the answer.
-pub fn type_in(edit game: Game, text: Str) -> Seen { see(answer_to(edit game, text)) }
+pub fn type_in(edit sitting: Sitting, text: Str) -> Seen { see(answer_to(edit sitting, text)) }
 
 pub data Seen { lines: List<Text> }
 
@@ -128,10 +132,4 @@ pub fn Seen.sentence(self, opening: Str) -> Text? { (try @words().cut_text(openi
 
 pub fn Seen.status(self) -> Text {
   @words().cut_text("Moves ").1 else panic("there's no status")
-}
-
-// Whether two games are the same, apart from the games that came before them.
-pub fn is_like(game: Game, other: Game) -> Bool {
-  (game.race, game.menu, game.friend, game.name, game.is_ghost_shown, game.route)
-    == (other.race, other.menu, other.friend, other.name, other.is_ghost_shown, other.route)
 }

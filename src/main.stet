@@ -9,6 +9,7 @@ import ./names
 import ./narrator
 import ./picture
 import ./screen { Line }
+import ./sittings { Sitting }
 
 // Bounce soup over the walls of a sunken palace, and get your bowl underneath before it lands.
 // Every ending prints a challenge, SEED:ROUTE, which has a digit from 1 to 9 for each move.
@@ -63,15 +64,15 @@ fn print(lines: [Line]) {
 fn main() -> u8 {
   start = seed_or_challenge() catch e { return cli.report(e) }
 
-  var game = commands.start_game(names.on_one_line(start), fresh_number()) catch reason {
+  game = commands.start_game(names.on_one_line(start), fresh_number()) catch reason {
     return cli.report(cli.invalid("soup", "{reason}"))
   }
 
-  var input = io.stdin()
-  print(screen.welcome() + screen.board(game, narrator.ticket(game)))
+  var sitting = Sitting.new(game), input = io.stdin()
+  print(screen.welcome() + screen.board(sitting, narrator.ticket(sitting.game)))
   loop {
     command = read_command(edit input) catch e { return io.report(2, "soup: {e}") }
-    print(commands.answer(edit game, command, fresh_number()))
+    print(commands.answer(edit sitting, command, fresh_number()))
     if command is :quit { return 0 }
   }
 }

@@ -166,9 +166,9 @@ test "new keeps the size of palace, and a bad seed keeps the game" with scenario
 
 test "the program prints each answer whole, in order, and nothing else" with scenarios {
   typed = ["waasd", "wD", "hint", "Dds", "u", "rival", "w", "restart", "quit"]
-  var game = Game.new(race_for("snack-1"))
-  var lines = screen.welcome() + screen.board(game, narrator.ticket(game))
-  for line in typed { lines.append(answer_to(edit game, line)) }
+  var sitting = Sitting.new(Game.new(race_for("snack-1")))
+  var lines = screen.welcome() + screen.board(sitting, narrator.ticket(sitting.game))
+  for line in typed { lines.append(answer_to(edit sitting, line)) }
 
   expected = lines.map(line => line.map(run => run.text).join("") + "\n").join("")
   with_tool(() => {

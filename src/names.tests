@@ -4,7 +4,7 @@ import ./commands
 import ./games { Game }
 import ./helpers {
   best_challenge, best_moves, misspelled, rival_challenge, rival_moves, route, see, small_game,
-  start, type_in,
+  small_sitting, start, type_in,
 }
 import ./narrator
 import ./screen
@@ -33,77 +33,77 @@ test "a friend's name stands in for them, and changes nothing else that I see" {
 }
 
 test "a signed challenge is refused as an unsigned one is, and the race goes on" {
-  var game = start("snack-4:1222222131883821655821623623:Peas")
-  expect type_in(edit game, "restart").has_line("Peas took 28 moves, with 1 spill.")
+  var sitting = start("snack-4:1222222131883821655821623623:Peas")
+  expect type_in(edit sitting, "restart").has_line("Peas took 28 moves, with 1 spill.")
   for (text, reason) in [
     ("{best_challenge}:", misspelled),
     ("snack-1::Noodle", misspelled),
     ("snack-1:11:Noodle", "move 2 of that challenge can't be made"),
     ("snack-1:336:Noodle", "that challenge leaves a customer waiting"),
   ] {
-    expect type_in(edit game, "new {text}").lines == ["Sorry, {reason}."]
+    expect type_in(edit sitting, "new {text}").lines == ["Sorry, {reason}."]
   }
 
-  expect type_in(edit game, "w").has_line("Peas's ghost is on your tile, and has served 0.")
+  expect type_in(edit sitting, "w").has_line("Peas's ghost is on your tile, and has served 0.")
 }
 
 test "a friend's name doesn't outlast their challenge" {
-  var game = start("{best_challenge}:Peas")
-  expect type_in(edit game, "new {best_challenge}")
+  var sitting = start("{best_challenge}:Peas")
+  expect type_in(edit sitting, "new {best_challenge}")
     .has_line("Your friend took 31 moves, with 0 spills.")
-  _ = type_in(edit game, "new snack-1")
-  expect type_in(edit game, "ghost")
+  _ = type_in(edit sitting, "new snack-1")
+  expect type_in(edit sitting, "ghost")
     .has_line("The rival's ghost is on your tile, and has served 0.")
 }
 
 fn invitation(challenge: Str) -> Text { "Challenge a friend: soup {challenge}" }
 
 test "my ending never passes on a friend's name, and can be signed or unsigned afterward" {
-  var game = start("{best_challenge}:Noodle")
-  ending = type_in(edit game, rival_moves)
+  var sitting = start("{best_challenge}:Noodle")
+  ending = type_in(edit sitting, rival_moves)
   expect ending.has_line("Noodle beat you by 7 moves.")
     and ending.has_line(invitation(rival_challenge))
-  expect type_in(edit game, "name Crouton").lines
+  expect type_in(edit sitting, "name Crouton").lines
     == ["Your challenges are now signed Crouton.", invitation("{rival_challenge}:Crouton")]
-  expect type_in(edit game, "name").lines
+  expect type_in(edit sitting, "name").lines
     == ["Your challenges are now unsigned.", invitation(rival_challenge)]
 }
 
 test "my name lasts through undo, restart and new" {
-  var game = start("snack-1")
-  _ = type_in(edit game, "w")
-  expect type_in(edit game, "  NAME   McLadle  ").lines
+  var sitting = start("snack-1")
+  _ = type_in(edit sitting, "w")
+  expect type_in(edit sitting, "  NAME   McLadle  ").lines
     == ["Your challenges are now signed McLadle."]
-  _ = type_in(edit game, "new snack-1:11:Refused")
-  _ = type_in(edit game, each("undo", "restart", "new snack-1", "new {rival_challenge}:oXtail"))
-  expect type_in(edit game, best_moves).has_line(invitation("{best_challenge}:McLadle"))
+  _ = type_in(edit sitting, "new snack-1:11:Refused")
+  _ = type_in(edit sitting, each("undo", "restart", "new snack-1", "new {rival_challenge}:oXtail"))
+  expect type_in(edit sitting, best_moves).has_line(invitation("{best_challenge}:McLadle"))
 }
 
 test "name makes no move, and has no challenge to print once the ending is taken back" {
-  var game = start("snack-1")
-  expect type_in(edit game, "name").lines == ["Your challenges are now unsigned."]
-  for line in ["name Dumpling", best_moves, "undo"] { _ = type_in(edit game, line) }
-  expect type_in(edit game, "name Wads").lines == ["Your challenges are now signed Wads."]
-  expect type_in(edit game, best_moves).has_line(invitation("{best_challenge}:Wads"))
+  var sitting = start("snack-1")
+  expect type_in(edit sitting, "name").lines == ["Your challenges are now unsigned."]
+  for line in ["name Dumpling", best_moves, "undo"] { _ = type_in(edit sitting, line) }
+  expect type_in(edit sitting, "name Wads").lines == ["Your challenges are now signed Wads."]
+  expect type_in(edit sitting, best_moves).has_line(invitation("{best_challenge}:Wads"))
 }
 
 test "a challenge with a long name is never wrapped" {
   name = "Her Most Serene Highness the Dowager Duchess of Mulligatawny"
-  var game = start("snack-1")
-  _ = type_in(edit game, best_moves)
-  expect type_in(edit game, "name {name}").lines.last() == invitation("{best_challenge}:{name}")
-  expect type_in(edit game, "").has_line(invitation("{best_challenge}:{name}"))
+  var sitting = start("snack-1")
+  _ = type_in(edit sitting, best_moves)
+  expect type_in(edit sitting, "name {name}").lines.last() == invitation("{best_challenge}:{name}")
+  expect type_in(edit sitting, "").has_line(invitation("{best_challenge}:{name}"))
 }
 
 test "whatever name I type, new reads my printed challenge as my run" (name: Text) {
-  var game = small_game()
-  _ = type_in(edit game, "adsDDwd")
-  printed = type_in(edit game, "name {name}").lines.last() else panic("there's no answer")
+  var sitting = small_sitting()
+  _ = type_in(edit sitting, "adsDDwd")
+  printed = type_in(edit sitting, "name {name}").lines.last() else panic("there's no answer")
   pasted = printed.strip_prefix(invitation("")) else panic("there's no challenge")
   :new(some(text)) = commands.parse("new {pasted}") else panic("new didn't catch that")
   challenge = challenges.parse(text) else panic("the challenge is misspelled")
-  expect challenge.seed == game.race.seed and challenge.route == game.route
-  expect challenge.name == game.name
+  expect challenge.seed == sitting.game.race.seed and challenge.route == sitting.game.route
+  expect challenge.name == sitting.name
 }
 
 test "what can't be printed of a name doesn't spoil my challenge" {
@@ -113,14 +113,14 @@ test "what can't be printed of a name doesn't spoil my challenge" {
     ("Al \u{200b}-h", "'{best_challenge}:Al -h'"),
     ("Al\u{1b}", "'{best_challenge}:Al?'"),
   )
-  var game = start("snack-1")
-  _ = type_in(edit game, "name {name}")
-  expect type_in(edit game, best_moves).has_line(invitation(challenge))
+  var sitting = start("snack-1")
+  _ = type_in(edit sitting, "name {name}")
+  expect type_in(edit sitting, best_moves).has_line(invitation(challenge))
 }
 
 test "a name that a shell would misread is quoted, and new takes the quotes off" {
-  var game = start("snack-1")
-  _ = type_in(edit game, best_moves)
+  var sitting = start("snack-1")
+  _ = type_in(edit sitting, best_moves)
   for (typed, shown, quoted) in [
     ("Tom & Jerry", "Tom & Jerry", "Tom & Jerry"),
     ("Al -h", "Al -h", "Al -h"),
@@ -128,43 +128,44 @@ test "a name that a shell would misread is quoted, and new takes the quotes off"
     ("Al\tDente", "Al Dente", "Al      Dente"),
     ("O'Brien", "O'Brien", `O'\''Brien`),
   ] {
-    expect type_in(edit game, "name {typed}").lines
+    expect type_in(edit sitting, "name {typed}").lines
       == ["Your challenges are now signed {shown}.", invitation("'{best_challenge}:{quoted}'")]
   }
 
-  expect type_in(edit game, "new '{best_challenge}:O'\\''Brien'")
+  expect type_in(edit sitting, "new '{best_challenge}:O'\\''Brien'")
     .words()
     .contains("O'Brien took 31 moves, with 0 spills. O'Brien's ghost is on your tile,")
 }
 
 test "my name loses any kind of space around it, and is blank if that's all there is" {
-  var game = start("snack-1")
-  expect type_in(edit game, "name Noodle\u{a0}").lines == ["Your challenges are now signed Noodle."]
-  expect type_in(edit game, "name \u{3000}").lines == ["Your challenges are now unsigned."]
-  expect type_in(edit game, "name \u{2003}\u{200b} Mary\u{a0}Ann \u{200b}\u{3000}").lines
+  var sitting = start("snack-1")
+  expect type_in(edit sitting, "name Noodle\u{a0}").lines
+    == ["Your challenges are now signed Noodle."]
+  expect type_in(edit sitting, "name \u{3000}").lines == ["Your challenges are now unsigned."]
+  expect type_in(edit sitting, "name \u{2003}\u{200b} Mary\u{a0}Ann \u{200b}\u{3000}").lines
     == ["Your challenges are now signed Mary\u{a0}Ann."]
-  expect type_in(edit game, best_moves).has_line(invitation("{best_challenge}:Mary\u{a0}Ann"))
-  expect type_in(edit game, "name \u{a0}\u{200b}").lines
+  expect type_in(edit sitting, best_moves).has_line(invitation("{best_challenge}:Mary\u{a0}Ann"))
+  expect type_in(edit sitting, "name \u{a0}\u{200b}").lines
     == ["Your challenges are now unsigned.", invitation(best_challenge)]
 }
 
 test "so does my friend's, and a blank one is misspelled" {
-  var game = start("snack-4")
+  var sitting = start("snack-4")
   for blank in ["\u{200b}", "\u{a0}", " \u{200b}\u{3000} "] {
-    expect type_in(edit game, "new {best_challenge}:{blank}").lines == ["Sorry, {misspelled}."]
+    expect type_in(edit sitting, "new {best_challenge}:{blank}").lines == ["Sorry, {misspelled}."]
   }
 
-  expect type_in(edit game, "new {best_challenge}:\u{200b} Noodle\u{a0}")
+  expect type_in(edit sitting, "new {best_challenge}:\u{200b} Noodle\u{a0}")
     .has_line("Noodle took 31 moves, with 0 spills.")
-  expect type_in(edit game, best_moves).has_line("You tied with Noodle.")
+  expect type_in(edit sitting, best_moves).has_line("You tied with Noodle.")
 }
 
 // The rest gives a name in each way that it can arrive, and reads what the game shows of it.
 
 // Each of these returns none if the name is blank.
 fn shown_as_mine(name: Str) -> Text? {
-  var game = small_game()
-  said = type_in(edit game, "name {name}").lines.join(" ")
+  var sitting = small_sitting()
+  said = type_in(edit sitting, "name {name}").lines.join(" ")
   (try said.strip_prefix("Your challenges are now signed ")).trim_suffix(".")
 }
 

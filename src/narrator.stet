@@ -7,6 +7,7 @@ import ./names { Name }
 import ./palace { Point }
 import ./pasting
 import ./picture
+import ./sittings { Sitting }
 
 pub fn ticket(game: Game) -> List<Text> {
   guests = game.menu.guests.map(guest => "{guest.name} {guest.title}").join(", ")
@@ -191,20 +192,21 @@ fn margin(lead: Int, name: Name?) -> Text {
 }
 
 // The lines that follow an ending. They mustn't be wrapped, so that the challenge can be copied.
-pub fn invitation(game: Game) -> List<Text> {
-  line = challenge_line(game) else return []
+pub fn invitation(sitting: Sitting) -> List<Text> {
+  line = challenge_line(sitting) else return []
   [line, "Type new for another palace, restart to try again, or quit."]
 }
 
 // Returns none until everyone has been served.
-pub fn challenge_line(game: Game) -> Text? {
+pub fn challenge_line(sitting: Sitting) -> Text? {
+  game = sitting.game
   if not game.courier().is_finished() { return none }
 
-  challenge = Challenge { seed: game.race.seed, route: game.route, name: game.name }
+  challenge = Challenge { seed: game.race.seed, route: game.route, name: sitting.name }
   "Challenge a friend: soup {pasting.quote(challenge.text())}"
 }
 
-pub fn signing(game: Game) -> Text {
-  name = game.name else return "Your challenges are now unsigned."
+pub fn signing(sitting: Sitting) -> Text {
+  name = sitting.name else return "Your challenges are now unsigned."
   "Your challenges are now signed {name}."
 }

@@ -1,9 +1,11 @@
-import ./helpers { at, best_challenge, best_moves, route, small_game, start, type_in }
+import ./helpers {
+  at, best_challenge, best_moves, route, small_game, small_sitting, start, type_in,
+}
 
 fn told(letters: Str) -> List<Text> {
-  var game = small_game()
-  report = game.play(route(letters))
-  story(game, report) + status(game) + invitation(game)
+  var sitting = small_sitting()
+  report = sitting.game.play(route(letters))
+  story(sitting.game, report) + status(sitting.game) + invitation(sitting)
 }
 
 test "a throw is previewed from the trampoline, and counted down from the courier" {
@@ -67,30 +69,30 @@ test "a splat says what the soup hit" {
 test "a run with a spill is never perfect, and is told why, however many moves it took" {
   (moves, headline) =
     each((30, "YOU WIN!"), (33, "YOU WIN!"), (42, "A dead heat."), (43, "The rival wins"))
-  var game = start("snack-0")
-  _ = type_in(edit game, ".".repeat(moves - 30) + "awdsdDDwdwwaaSA")
-  words = type_in(edit game, "AwwaWWdwdDdsDwa").words()
+  var sitting = start("snack-0")
+  _ = type_in(edit sitting, ".".repeat(moves - 30) + "awdsdDDwdwwaaSA")
+  words = type_in(edit sitting, "AwwaWWdwdDdsDwa").words()
   score = "You took {moves} moves, with 1 spill. The rival took 42."
   expect words.contains(headline)
   expect words.contains("{score} A perfect service has no spill, and takes 33. Challenge a friend")
 }
 
 test "a spill that was taken back doesn't spoil a perfect service" {
-  var game = small_game()
-  expect type_in(edit game, "d....").words().contains("SPLAT.")
-  _ = type_in(edit game, each("undo", "restart"))
-  expect type_in(edit game, "adsDDwd").words().contains("That's a perfect service.")
+  var sitting = small_sitting()
+  expect type_in(edit sitting, "d....").words().contains("SPLAT.")
+  _ = type_in(edit sitting, each("undo", "restart"))
+  expect type_in(edit sitting, "adsDDwd").words().contains("That's a perfect service.")
 }
 
 test "a slower run with no spill is told just the perfect score" {
-  var game = start("snack-1")
-  expect type_in(edit game, "waasdwDDds dddSDDW wsasaAwWAAAS asASSD wwa")
+  var sitting = start("snack-1")
+  expect type_in(edit sitting, "waasdwDDds dddSDDW wsasaAwWAAAS asASSD wwa")
     .words()
     .contains("You took 38 moves, with 0 spills. The rival took 38. A perfect service takes 31.")
 }
 
 test "in a real palace, a refused move is explained, and the moves before it stand" {
-  var game = start("snack-1")
+  var sitting = start("snack-1")
   for (line, news) in [
     ("Dd", "You can't sprint with a full bowl. (2 moves not made.) Moves 0 "),
     ("wddd.", "A full bowl won't fit through the hatch. (2 moves not made.) Moves 3 "),
@@ -98,13 +100,13 @@ test "in a real palace, a refused move is explained, and the moves before it sta
     ("ssASd.", "Una peers into your empty bowl. (2 moves not made.) Moves 4 "),
     ("ssASSDwwaa.", "Una couldn't manage another drop. (2 moves not made.) Moves 9 "),
   ] {
-    expect type_in(edit game, line).words().contains(news)
-    _ = type_in(edit game, "undo")
+    expect type_in(edit sitting, line).words().contains(news)
+    _ = type_in(edit sitting, "undo")
   }
 }
 
 test "a whole run is told throw by throw, and no move is made after it" {
-  var game = start("snack-1")
+  var sitting = start("snack-1")
   verdict = """
     YOU WIN! The rival hangs up their ladle.
     You took 31 moves, with 0 spills. The rival took 38.
@@ -124,7 +126,7 @@ test "a whole run is told throw by throw, and no move is made after it" {
     (2 moves not made.)
     `
   for (line, news) in [("{best_moves}..", throws), ("w", "(1 move not made.)")] {
-    seen = type_in(edit game, line)
+    seen = type_in(edit sitting, line)
     expect seen.lines[seen.map().size..].join("\n") == "{news}\n{verdict}\n"
   }
 }

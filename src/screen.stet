@@ -5,6 +5,7 @@ import ./courier { Flight }
 import ./games { Game }
 import ./narrator
 import ./picture
+import ./sittings { Sitting }
 
 pub type Line = List<Run>
 
@@ -72,9 +73,14 @@ pub spec fn starts_with_map(lines: [Line], game: Game, throws: [Flight]) -> Bool
 }
 
 // The news goes below the map, where it's still in view in a short terminal.
-pub fn board(game: Game, news: [Text]) -> List<Line> {
-  claim starts_with_map(result, game, picture.possible_throws(game.race.palace, game.courier()))
+pub fn board(sitting: Sitting, news: [Text]) -> List<Line> {
+  claim starts_with_map(
+    result,
+    sitting.game,
+    picture.possible_throws(sitting.game.race.palace, sitting.game.courier()),
+  )
 
+  game = sitting.game
   names = game.menu.guests.map(guest => guest.name)
   scene = picture.Scene {
     palace: game.race.palace,
@@ -88,14 +94,14 @@ pub fn board(game: Game, news: [Text]) -> List<Line> {
   picture.draw(scene)
     + say(news)
     + say(narrator.status(game), bold)
-    + unwrapped(narrator.invitation(game), bold)
+    + unwrapped(narrator.invitation(sitting), bold)
     + verbatim("")
 }
 
 // The answer to `name`.
-pub fn signing(game: Game) -> List<Line> {
-  answer = say([narrator.signing(game)])
-  challenge = narrator.challenge_line(game) else return answer
+pub fn signing(sitting: Sitting) -> List<Line> {
+  answer = say([narrator.signing(sitting)])
+  challenge = narrator.challenge_line(sitting) else return answer
   answer + unwrapped([challenge], Style { bold: true })
 }
 

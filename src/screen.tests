@@ -1,5 +1,5 @@
 // These tests type lines, and judge the answers by nothing but what a player can read in them.
-import ./helpers { Seen, answer_to, small_game, start, type_in }
+import ./helpers { Seen, answer_to, small_sitting, start, type_in }
 import ./palace { Direction, Point }
 import ./races
 import ./routes
@@ -33,12 +33,15 @@ fn check_move(before: Seen, key: Str, after: Seen) {
 
 test "at each point on the rival's route, every key does what the screen said, and can be undone" {
   set_time_limit(120s)
-  var game = Game.new(races.generate(Seed { course: each(Course.all), name: "7" }))
-  route = routes.spell(game.race.rival.route)
+  var sitting = Sitting {
+    game: Game.new(races.generate(Seed { course: each(Course.all), name: "7" })),
+  }
+
+  route = routes.spell(sitting.game.race.rival.route)
   for made in 0..route.size - 1 {
-    before = type_in(edit game, "")
+    before = type_in(edit sitting, "")
     for key in "w a s d W A S D .".words() {
-      after = type_in(edit game, key)
+      after = type_in(edit sitting, key)
       if after.words().contains("(1 move not made.)") {
         expect after.map() == before.map() and after.status() == before.status()
         continue
@@ -46,51 +49,53 @@ test "at each point on the rival's route, every key does what the screen said, a
 
       expect after.status().starts_with("{made + 1} | Rival {route.size} ")
       check_move(before, key, after)
-      undone = type_in(edit game, "undo")
+      undone = type_in(edit sitting, "undo")
       expect undone.map() == before.map() and undone.status() == before.status()
     }
 
-    _ = type_in(edit game, route[made..made + 1])
+    _ = type_in(edit sitting, route[made..made + 1])
   }
 
-  ending = type_in(edit game, route.last_bytes(1))
+  ending = type_in(edit sitting, route.last_bytes(1))
   expect ending.words().contains("You took {route.size} moves, with 0 spills.")
   expect ending.words().contains("A dead heat.")
 }
 
 test "a tile where throws of 3 and 13 moves would land shows neither count" {
-  var game = start("snack-2257")
-  before = type_in(edit game, "dsawwwaaasaawsdDWWWddsds")
+  var sitting = start("snack-2257")
+  before = type_in(edit sitting, "dsawwwaaasaawsdDWWWddsds")
   expect before.map()[3] == `~~~ .  .  ?? . ###(3)\@/(4) . [=] . <6) .  .  . ~~~`
   expect before.sentence("Step west to throw: ")
     == "it would land in 3 moves, 3 west of the trampoline"
   expect before.sentence("Step east to throw: ")
     == "it would land in 13 moves, 5 west of the trampoline"
-  expect type_in(edit game, "a").map()[3] == "~~~ .  .  X3 + #+#_@_ . (4) . [=] . <6) .  .  . ~~~"
+  expect type_in(edit sitting, "a").map()[3]
+    == "~~~ .  .  X3 + #+#_@_ . (4) . [=] . <6) .  .  . ~~~"
 }
 
 test "a tile where throws of 14 and 4 moves would land shows neither count" {
-  var game = start("snack-2208")
-  expect type_in(edit game, "sdwwAWwWDsdddddds").map()[3]
+  var sitting = start("snack-2208")
+  expect type_in(edit sitting, "sdwwAWwWDsdddddds").map()[3]
     == `~~~ .  .  . (6> . ### . (4)\@/(4)### .  .  ?? .  . ~~~`
-  expect type_in(edit game, "a").map()[3]
+  expect type_in(edit sitting, "a").map()[3]
     == "~~~ .  .  . (6> + #+# + _@_ + (4)#+# +  + X14 .  . ~~~"
 }
 
 test "in color, the kitchen looks the same after soup has landed on it" {
-  var game = start("snack-22")
-  kitchen = game.race.palace.kitchen
-  clean = answer_to(edit game, "a")[kitchen.y][kitchen.x]
-  _ = type_in(edit game, "awaasd")
-  splattered = answer_to(edit game, "...")[kitchen.y][kitchen.x]
-  expect clean.text == "POT" and game.splats() == [kitchen]
+  var sitting = start("snack-22")
+  kitchen = sitting.game.race.palace.kitchen
+  clean = answer_to(edit sitting, "a")[kitchen.y][kitchen.x]
+  _ = type_in(edit sitting, "awaasd")
+  splattered = answer_to(edit sitting, "...")[kitchen.y][kitchen.x]
+  expect clean.text == "POT" and sitting.game.splats() == [kitchen]
   expect splattered == clean
 }
 
 test "soup lands on a trampoline that its throw has already used" {
-  var game = start("snack-1157")
-  expect type_in(edit game, "").map()[8] == "~~~ . (5> .  . ### . (5) . <5) . ### . (6) .  . ~~~"
-  expect type_in(edit game, "sa").map()[8] == "~~~ . (5> +  + #+# + X16 + <5) + #+# + _@_ .  . ~~~"
+  var sitting = start("snack-1157")
+  expect type_in(edit sitting, "").map()[8] == "~~~ . (5> .  . ### . (5) . <5) . ### . (6) .  . ~~~"
+  expect type_in(edit sitting, "sa").map()[8]
+    == "~~~ . (5> +  + #+# + X16 + <5) + #+# + _@_ .  . ~~~"
 }
 
 test "help gives the map's whole key, and says how a loop ends" {
@@ -111,6 +116,6 @@ test "help gives the map's whole key, and says how a loop ends" {
       POT  the kitchen. Stop here for more soup after a spill.
       Soup can't be caught on a wall, a hatch, a gargoyle or a customer.
     `
-  var game = small_game()
-  expect type_in(edit game, "help").lines.join("\n").contains("\n\n{key}\n\n")
+  var sitting = small_sitting()
+  expect type_in(edit sitting, "help").lines.join("\n").contains("\n\n{key}\n\n")
 }

@@ -1,7 +1,7 @@
 // Reading a seed. shared_seeds.tests pins the games that seeds make.
 import ./commands
 import ./games { Game }
-import ./helpers { is_like, race_for, see, small_game, type_in }
+import ./helpers { race_for, see, small_sitting, type_in }
 
 expect parse("banquet-12", 7) == Seed { course: :banquet, name: "12" }
 expect parse("Snack", 7) == Seed { course: :snack, name: "7" }
@@ -17,10 +17,10 @@ test "a printed seed reads back the same" (course: Course, number: Size) {
 }
 
 test "new SEED gives a friend's game, whatever was played before" {
-  var game = small_game()
-  _ = type_in(edit game, "ad")
-  _ = type_in(edit game, "new Snack-3")
-  expect is_like(game, Game.new(race_for("snack-3")))
+  var sitting = small_sitting()
+  _ = type_in(edit sitting, "ad")
+  _ = type_in(edit sitting, "new Snack-3")
+  expect sitting.game == Game.new(race_for("snack-3")) and sitting.name is none
 }
 
 test "the reason for refusing a seed is true of it" {
@@ -30,8 +30,8 @@ test "the reason for refusing a seed is true of it" {
       for text in parts.map(third => "{first}{second}{third}") {
         if text.is_empty() or parse(text, 0) is not none { continue }
 
-        var game = small_game()
-        said = see(commands.answer(edit game, :new(text), 0)).lines[0]
+        var sitting = small_sitting()
+        said = see(commands.answer(edit sitting, :new(text), 0)).lines[0]
         if text.bytes.all(byte => byte.is_letter() or byte.is_digit() or byte == '-') {
           expect said == "Sorry, a seed needs a name after its size and dash."
           expect Course.all.any(course => text.lower_ascii() == "{course.name}-")
