@@ -1,18 +1,13 @@
-// Reads a line from the player, and answers it.
+// What each command does to the sitting, and how it's answered.
 import ./advice
-import ./challenges
 import ./courier { Move }
 import ./games { Game }
 import ./names { Name }
 import ./narrator
-import ./pasting
 import ./picture
-import ./races
-import ./routes
-import ./runs
-import ./seeds
 import ./screen { Line }
 import ./sittings { Sitting }
+import ./starts
 
 pub type Command =
   | moves(List<Move>)
@@ -27,93 +22,6 @@ pub type Command =
   | quit
   | unknown
   | too_long  // a line that a terminal may have cut short
-
-// No command's name is spelled with only the letters of moves. `quit` has no short form, since q
-// is next to w and a.
-pub fn parse(line: Str) -> Command {
-  if routes.parse(line) is some(route) { return :moves(route) }
-  match line.lower_ascii().words().list() {
-    ["hint"] => :hint
-    ["rival"] => :rival
-    ["ghost"] => :ghost
-    ["undo" | "u"] => :undo
-    ["restart"] => :restart
-    ["new"] => :new(none)
-    ["new", first, ..] if challenges.is_signed(first) =>
-      :new(pasting.unquote(after_command(line, "new")))
-    ["new", seed] => :new(seed)
-    ["name", ..] => :name(names.parse_own(after_command(line, "name")))
-    ["help" | "?"] => :help
-    ["quit"] => :quit
-    else => :unknown
-  }
-}
-
-// The rest of a line that starts with this command, with its capitals and its inner spaces.
-fn after_command(line: Str, command: Str) -> Str { line.trim()[command.size..].trim() }
-
-// Starts the game that a seed or a challenge names, for the command line or for `new`.
-pub fn start_game(text: Str, fresh_number: Size) -> Game {
-  // A challenge is accepted exactly when its route finishes the palace that its seed always makes.
-  claim if text.has(':') {
-    succeeds
-      == (challenges.parse(text) is some(challenge)
-        and runs.is_complete(races.generate(challenge.seed).palace, challenge.route))
-  }
-
-  claim if succeeds and challenges.parse(text) is some(challenge) {
-    result.race == races.generate(challenge.seed)
-      and result.friend?.run.route == challenge.route
-      and result.friend?.name == challenge.name
-  }
-
-  claim if succeeds {
-    result.route.is_empty() and (result.friend is not none) == text.has(':')
-  }
-
-  if text.has(':') {
-    challenge = challenges.parse(text) else fail challenges.Flaw.misspelled
-    Game.against_friend(
-      races.generate(challenge.seed),
-      challenge.route,
-      challenge.name,
-    ) catch flaw {
-      fail challenges.Flaw.bad_route(flaw)
-    }
-  } else {
-    seed = seeds.parse(text, fresh_number) else fail seeds.flaw(text)
-    Game.new(races.generate(seed))
-  }
-}
-
-// A name can't get a challenge accepted or refused, or change its palace, its score or its ghost.
-pub proof fn name_changes_no_race(challenge: challenges.Challenge) {
-  require not challenge.route.is_empty()
-
-  spec unsigned = challenges.Challenge { ..challenge, name: none }
-  claim (start_game(challenge.text(), 0) returns _) == (start_game(unsigned.text(), 0) returns _)
-  claim if start_game(challenge.text(), 0) returns named
-      and start_game(unsigned.text(), 0) returns plain {
-    named.race == plain.race
-      and named.friend?.run.route == plain.friend?.run.route
-      and named.friend?.run.turns == plain.friend?.run.turns
-  }
-
-  challenges.reads_back(challenge)
-  challenges.reads_back(unsigned)
-
-  // Each call that one game makes to start also returns for the other.
-  prove challenges.parse(challenge.text()) returns _
-  prove if start_game(challenge.text(), 0) returns _ or start_game(unsigned.text(), 0) returns _ {
-    races.generate(challenge.seed) returns _
-      and Game.against_friend(
-        races.generate(challenge.seed),
-        challenge.route,
-        challenge.name,
-      ) returns _
-      and Game.against_friend(races.generate(challenge.seed), challenge.route) returns _
-  }
-}
 
 // `fresh_number` names the next palace, if the player asks for one and gives no name.
 pub fn answer(edit sitting: Sitting, command: Command, fresh_number: Size) -> List<Line> {
@@ -132,7 +40,7 @@ pub fn answer(edit sitting: Sitting, command: Command, fresh_number: Size) -> Li
     sitting.game.race == old sitting.game.race and sitting.game.friend == old sitting.game.friend
   }
 
-  // `ghost` costs no move, and nothing else shows or hides the ghost within one sitting.game.
+  // `ghost` costs no move, and nothing else shows or hides the ghost within one game.
   claim if command is :ghost {
     sitting.game.route == old sitting.game.route and sitting.game.turns == old sitting.game.turns
   }
@@ -166,7 +74,7 @@ pub fn answer(edit sitting: Sitting, command: Command, fresh_number: Size) -> Li
   claim if command is :restart { sitting.game.route.is_empty() }
   claim if command is :new(_) { sitting == old sitting or sitting.game.route.is_empty() }
 
-  // No slip loses a sitting.game. `name` and `ghost` are put right by typing them again, and undo
+  // No slip loses a game. `name` and `ghost` are put right by typing them again, and undo
   // gives back just the game that any other line changed.
   claim if sitting != old sitting and command is not :undo | :name(_) | :ghost {
     undone(sitting) == old sitting
@@ -209,7 +117,10 @@ pub fn answer(edit sitting: Sitting, command: Command, fresh_number: Size) -> Li
       screen.board(sitting, narrator.ticket(sitting.game))
     }
     :new(text) => {
-      next = start_game(text else sitting.game.race.seed.course.name, fresh_number) catch reason {
+      next = starts.start_game(
+        text else sitting.game.race.seed.course.name,
+        fresh_number,
+      ) catch reason {
         return screen.say(["Sorry, {reason}."])
       }
 
@@ -238,13 +149,3 @@ fn undone(take sitting: Sitting) -> Sitting {
   _ = sitting.undo()
   sitting
 }
-
-expect parse(" dW. ") == :moves([:walk(:east), :sprint(:north), :wait])
-expect parse("") == :moves([])
-expect parse(" HELP ") == :help
-expect parse("new Lunch-3") == :new("lunch-3")
-expect parse(" NEW\tsnack-1:12:Mary Ann ") == :new("snack-1:12:Mary Ann")
-expect parse("new snack-1:12 34") == :unknown and parse("new a snack-1:12:Ann") == :unknown
-expect parse("  NAME   McLadle  ") == :name("McLadle") and parse("name \t") == :name(none)
-expect parse("names") == :unknown
-expect parse("ddx") == :unknown and parse("q") == :unknown

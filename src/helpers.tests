@@ -10,6 +10,8 @@ import ./routes
 import ./screen { Line }
 import ./seeds { Seed }
 import ./sittings { Sitting }
+import ./starts
+import ./typing
 
 // Each character is a tile: K is the kitchen, # a wall, H a hatch, G a gargoyle, a digit a flat
 // trampoline, and a to e are customers. A rim of sea is added, so the first tile is at (1, 1).
@@ -88,11 +90,11 @@ pub fn race_for(seed: Str) -> Race {
 }
 
 // Starts a seed or a challenge, as the command line does.
-pub fn start(text: Str) -> Sitting { Sitting.new(commands.start_game(text, 0)) }
+pub fn start(text: Str) -> Sitting { Sitting.new(starts.start_game(text, 0)) }
 
 // Types a line, and returns the answer in its colors.
 pub fn answer_to(edit sitting: Sitting, text: Str) -> List<Line> {
-  commands.answer(edit sitting, commands.parse(text), 0)
+  commands.answer(edit sitting, typing.parse(text), 0)
 }
 
 // Types a line, and returns what a player can read of the answer.

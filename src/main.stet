@@ -10,6 +10,8 @@ import ./narrator
 import ./picture
 import ./screen { Line }
 import ./sittings { Sitting }
+import ./starts
+import ./typing
 
 // Bounce soup over the walls of a sunken palace, and get your bowl underneath before it lands.
 // Every ending prints a challenge, SEED:ROUTE, which has a digit from 1 to 9 for each move.
@@ -43,14 +45,14 @@ const terminal_line_bytes = 4095
 fn read_command(edit input: io.Reader) -> Command {
   if not Terminal.is_terminal(:input) {
     line = input.read_line() else return :quit
-    return commands.parse(line.utf8_lossy())
+    return typing.parse(line.utf8_lossy())
   }
 
   // read_line would drop a byte-order mark or a last CR, which count toward the terminal's limit.
   mark = if input.position() == 0 { "\u{feff}" } else { "" }
   line = input.read_until('\n') else return :quit
   if line.size >= terminal_line_bytes { return :too_long }
-  commands.parse(line.utf8_lossy().trim_prefix(mark))
+  typing.parse(line.utf8_lossy().trim_prefix(mark))
 }
 
 fn print(lines: [Line]) {
@@ -64,7 +66,7 @@ fn print(lines: [Line]) {
 fn main() -> u8 {
   start = seed_or_challenge() catch e { return cli.report(e) }
 
-  game = commands.start_game(names.on_one_line(start), fresh_number()) catch reason {
+  game = starts.start_game(names.on_one_line(start), fresh_number()) catch reason {
     return cli.report(cli.invalid("soup", "{reason}"))
   }
 

@@ -1,6 +1,5 @@
 // Signing a challenge, and what the game shows of my name and my friend's.
 import ./challenges
-import ./commands
 import ./games { Game }
 import ./helpers {
   best_challenge, best_moves, misspelled, rival_challenge, rival_moves, route, see, small_game,
@@ -8,6 +7,7 @@ import ./helpers {
 }
 import ./narrator
 import ./screen
+import ./typing
 
 test "a friend's name stands in for them, and changes nothing else that I see" {
   name = each("Noodle", "oXtail", "Peas", "Mary Ann")
@@ -100,7 +100,7 @@ test "whatever name I type, new reads my printed challenge as my run" (name: Tex
   _ = type_in(edit sitting, "adsDDwd")
   printed = type_in(edit sitting, "name {name}").lines.last() else panic("there's no answer")
   pasted = printed.strip_prefix(invitation("")) else panic("there's no challenge")
-  :new(some(text)) = commands.parse("new {pasted}") else panic("new didn't catch that")
+  :new(some(text)) = typing.parse("new {pasted}") else panic("new didn't catch that")
   challenge = challenges.parse(text) else panic("the challenge is misspelled")
   expect challenge.seed == sitting.game.race.seed and challenge.route == sitting.game.route
   expect challenge.name == sitting.name
@@ -181,7 +181,7 @@ fn shown_from_challenge(text: Str) -> Text? {
 
 fn shown_everywhere(name: Str) -> List<Text?> {
   challenge = "snack-1:1:{name}"
-  :new(some(after_new)) = commands.parse("new {challenge}") else panic("new didn't catch that")
+  :new(some(after_new)) = typing.parse("new {challenge}") else panic("new didn't catch that")
   [shown_as_mine(name), shown_from_challenge(challenge), shown_from_challenge(after_new)]
 }
 
@@ -242,8 +242,8 @@ test "no character that Unicode calls white space or ignorable is a name, or sta
     char = Char.of(u32(code)) else continue
     if not char.is_space() and not unicode.is_default_ignorable(char) { continue }
 
-    expect commands.parse("name {char}") == :name(none)
-    expect commands.parse("name {char} {char}Al{char} {char}") == :name("Al")
+    expect typing.parse("name {char}") == :name(none)
+    expect typing.parse("name {char} {char}Al{char} {char}") == :name("Al")
     expect challenges.parse("snack-1:1:{char}") is none
     expect challenges.parse("snack-1:1:{char} {char}Al{char} {char}")?.name == "Al"
   }
