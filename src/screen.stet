@@ -1,7 +1,6 @@
 // Puts the words and the map together, as lines to print.
 import extra/tui { Run, Style }
 import unicode/wrapping
-import ./courier { Flight }
 import ./games { Game }
 import ./narrator
 import ./picture
@@ -60,25 +59,21 @@ pub fn welcome() -> List<Line> {
 
 pub fn help() -> List<Line> { verbatim("{rules}\n\n{legend}\n\n{commands}\n") }
 
-// Whether the lines begin with a map whose counts are those of this game and these throws.
-pub spec fn starts_with_map(lines: [Line], game: Game, throws: [Flight]) -> Bool {
+// Whether the lines begin with a map whose counts are those of this game.
+pub spec fn starts_with_map(lines: [Line], game: Game) -> Bool {
   height = game.race.palace.height
   lines.size >= height
     and picture.keeps_count(
       lines[..height],
       game.courier(),
       game.menu.guests.map(guest => guest.name),
-      throws,
+      picture.possible_throws(game.race.palace, game.courier()),
     )
 }
 
 // The news goes below the map, where it's still in view in a short terminal.
 pub fn board(sitting: Sitting, news: [Text]) -> List<Line> {
-  claim starts_with_map(
-    result,
-    sitting.game,
-    picture.possible_throws(sitting.game.race.palace, sitting.game.courier()),
-  )
+  claim starts_with_map(result, sitting.game)
 
   game = sitting.game
   names = game.menu.guests.map(guest => guest.name)

@@ -1,12 +1,12 @@
 // Turns a seed or a challenge into a game.
 import ./challenges
-import ./games
+import ./games { Game }
 import ./races
 import ./runs
 import ./seeds
 
 // Starts the game that a seed or a challenge names, for the command line or for `new`.
-pub fn start_game(text: Str, fresh_number: Size) -> games.Game {
+pub fn start_game(text: Str, fresh_number: Size) -> Game {
   // A challenge is accepted exactly when its route finishes the palace that its seed always makes.
   claim if text.has(':') {
     succeeds
@@ -26,7 +26,7 @@ pub fn start_game(text: Str, fresh_number: Size) -> games.Game {
 
   if text.has(':') {
     challenge = challenges.parse(text) else fail challenges.Flaw.misspelled
-    games.Game.against_friend(
+    Game.against_friend(
       races.generate(challenge.seed),
       challenge.route,
       challenge.name,
@@ -35,7 +35,7 @@ pub fn start_game(text: Str, fresh_number: Size) -> games.Game {
     }
   } else {
     seed = seeds.parse(text, fresh_number) else fail seeds.flaw(text)
-    games.Game.new(races.generate(seed))
+    Game.new(races.generate(seed))
   }
 }
 
@@ -59,11 +59,11 @@ pub proof fn name_changes_no_race(challenge: challenges.Challenge) {
   prove challenges.parse(challenge.text()) returns _
   prove if start_game(challenge.text(), 0) returns _ or start_game(unsigned.text(), 0) returns _ {
     races.generate(challenge.seed) returns _
-      and games.Game.against_friend(
+      and Game.against_friend(
         races.generate(challenge.seed),
         challenge.route,
         challenge.name,
       ) returns _
-      and games.Game.against_friend(races.generate(challenge.seed), challenge.route) returns _
+      and Game.against_friend(races.generate(challenge.seed), challenge.route) returns _
   }
 }

@@ -1,13 +1,13 @@
 // Reads a line from the player as a command.
 import ./challenges
-import ./commands
+import ./commands { Command }
 import ./names
 import ./pasting
 import ./routes
 
 // No command's name is spelled with only the letters of moves. `quit` has no short form, since q
 // is next to w and a.
-pub fn parse(line: Str) -> commands.Command {
+pub fn parse(line: Str) -> Command {
   if routes.parse(line) is some(route) { return :moves(route) }
   match line.lower_ascii().words().list() {
     ["hint"] => :hint
