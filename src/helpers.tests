@@ -86,7 +86,7 @@ pub const unfinished_challenge: Text = best_challenge[..best_challenge.size - 1]
 pub const misspelled = "a challenge is a full seed, a colon and digits from 1 to 9"
 
 pub fn race_for(seed: Str) -> Race {
-  races.generate(seeds.parse(seed, 0) else panic("not a seed"))
+  races.generate(seeds.parse(seed, 0) catch _ { panic("not a seed") })
 }
 
 // Starts a seed or a challenge, as the command line does.

@@ -20,12 +20,15 @@ pub data Seed { course: Course, name: Name }
 
 // Reads COURSE-NAME, a NAME for a lunch, or a COURSE that's given `fresh_number` as its name.
 // Capitals make no difference.
-pub fn parse(text: Str, fresh_number: Size) -> Seed? {
+pub fn parse(text: Str, fresh_number: Size) -> Seed {
   lower = text.lower_ascii()
   (first, rest) = lower.cut('-')
-  course = Course.from_name(first) else return Seed { course: :lunch, name: try Name.of(lower) }
-  Seed { course, name: try Name.of(rest else "{fresh_number}") }
+  course = Course.from_name(first) else return Seed { course: :lunch, name: parse_name(lower) }
+  if rest is some("") { fail Flaw.unnamed }
+  Seed { course, name: parse_name(rest else "{fresh_number}") }
 }
+
+fn parse_name(text: Str) -> Name { Name.of(text) else fail Flaw.misspelled }
 
 // Why a seed is refused.
 pub type Flaw = misspelled | unnamed
@@ -39,15 +42,10 @@ pub Flaw is Shown {
   }
 }
 
-// Says what's wrong with a text that `parse` refused.
-pub fn flaw(text: Str) -> Flaw {
-  size = text.strip_suffix("-") else return :misspelled
-  if Course.from_name(size.lower_ascii()) is none { :misspelled } else { :unnamed }
-}
-
 // Reads a seed that names one palace, which a COURSE by itself doesn't.
 pub fn parse_full(text: Str) -> Seed? {
-  if Course.from_name(text.lower_ascii()) is none { parse(text, fresh_number: 0) } else { none }
+  if Course.from_name(text.lower_ascii()) is not none { return none }
+  parse(text, fresh_number: 0) catch _ { none }
 }
 
 pub fn Seed.text(self) -> Text { "{@course.name}-{@name}" }

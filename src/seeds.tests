@@ -8,7 +8,8 @@ expect parse("Snack", 7) == Seed { course: :snack, name: "7" }
 expect parse("Hot-Leek", 7) == Seed { course: :lunch, name: "hot-leek" }
 
 test "a seed can't be empty, or hold anything but letters, digits and dashes" {
-  expect parse(each("", "lunch-", "a b", "crème", "a\tb"), 7) is none
+  expect parse(each("", "a b", "crème", "a\tb"), 7) fails :misspelled
+  expect parse("lunch-", 7) fails :unnamed
 }
 
 test "a printed seed reads back the same" (course: Course, number: Size) {
@@ -23,12 +24,17 @@ test "new SEED gives a friend's game, whatever was played before" {
   expect sitting.game == Game.new(race_for("snack-3")) and sitting.name is none
 }
 
+fn is_seed(text: Str) -> Bool {
+  _ = parse(text, 0) catch _ { return false }
+  true
+}
+
 test "the reason for refusing a seed is true of it" {
   parts = ["", "snack", "Lunch", "BANQUET", "-", "7", "leek", "_", " ", "é"]
   for first in parts {
     for second in parts {
       for text in parts.map(third => "{first}{second}{third}") {
-        if text.is_empty() or parse(text, 0) is not none { continue }
+        if text.is_empty() or is_seed(text) { continue }
 
         var sitting = small_sitting()
         said = see(commands.answer(edit sitting, :new(text), 0)).lines[0]

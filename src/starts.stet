@@ -34,8 +34,7 @@ pub fn start_game(text: Str, fresh_number: Size) -> Game {
       fail challenges.Flaw.bad_route(flaw)
     }
   } else {
-    seed = seeds.parse(text, fresh_number) else fail seeds.flaw(text)
-    Game.new(races.generate(seed))
+    Game.new(races.generate(seeds.parse(text, fresh_number)))
   }
 }
 
