@@ -56,7 +56,7 @@ pub fn answer(edit sitting: Sitting, command: Command, fresh_number: Size) -> Li
     }
     :name(name) => {
       sitting.name = name
-      screen.signing(sitting)
+      screen.say([narrator.signing(name)]) + screen.invitation(sitting)
     }
     :undo => if sitting.undo() {
       screen.board(sitting, ["That never happened."])

@@ -7,7 +7,6 @@ import ./names { Name }
 import ./palace { Point }
 import ./pasting
 import ./picture
-import ./sittings { Sitting }
 
 pub fn ticket(game: Game) -> List<Text> {
   guests = game.menu.guests.map(guest => "{guest.name} {guest.title}").join(", ")
@@ -191,22 +190,22 @@ fn margin(lead: Int, name: Name?) -> Text {
   }
 }
 
-// The lines that follow an ending. They mustn't be wrapped, so that the challenge can be copied.
-pub fn invitation(sitting: Sitting) -> List<Text> {
-  line = challenge_line(sitting) else return []
-  [line, "Type new for another palace, restart to try again, or quit."]
-}
-
-// Returns none until everyone has been served.
-pub fn challenge_line(sitting: Sitting) -> Text? {
-  game = sitting.game
+// The challenge for a friend. Returns none until everyone has been served.
+pub fn invitation(game: Game, name: Name?) -> Text? {
   if not game.courier().is_finished() { return none }
 
-  challenge = Challenge { seed: game.race.seed, route: game.route, name: sitting.name }
+  challenge = Challenge { seed: game.race.seed, route: game.route, name }
   "Challenge a friend: soup {pasting.quote(challenge.text())}"
 }
 
-pub fn signing(sitting: Sitting) -> Text {
-  name = sitting.name else return "Your challenges are now unsigned."
-  "Your challenges are now signed {name}."
+// The last line of an ending.
+pub fn what_next(game: Game) -> List<Text> {
+  if not game.courier().is_finished() { return [] }
+  ["Type new for another palace, restart to try again, or quit."]
+}
+
+// The answer to `name`.
+pub fn signing(name: Name?) -> Text {
+  signer = name else return "Your challenges are now unsigned."
+  "Your challenges are now signed {signer}."
 }

@@ -3,9 +3,11 @@ import ./helpers {
 }
 
 fn told(letters: Str) -> List<Text> {
-  var sitting = small_sitting()
-  report = sitting.game.play(route(letters))
-  story(sitting.game, report) + status(sitting.game) + invitation(sitting)
+  var game = small_game()
+  report = game.play(route(letters))
+  var lines = story(game, report) + status(game)
+  if invitation(game, name: none) is some(line) { lines.push(line) }
+  lines + what_next(game)
 }
 
 test "a throw is previewed from the trampoline, and counted down from the courier" {

@@ -10,6 +10,8 @@ pub type Line = List<Run>
 
 const columns = 79
 
+const bold = Style { bold: true }
+
 const rules = `
   Walk into every customer with soup in your bowl, in fewer moves than the rival.
   Step on a trampoline and the soup flies on the way you were walking. Be on the X
@@ -85,19 +87,18 @@ pub fn board(sitting: Sitting, news: [Text]) -> List<Line> {
     ghost: if game.ghost() is :running(runner) { runner } else { none },
   }
 
-  bold = Style { bold: true }
   picture.draw(scene)
     + say(news)
     + say(narrator.status(game), bold)
-    + unwrapped(narrator.invitation(sitting), bold)
+    + invitation(sitting)
+    + say(narrator.what_next(game), bold)
     + verbatim("")
 }
 
-// The answer to `name`.
-pub fn signing(sitting: Sitting) -> List<Line> {
-  answer = say([narrator.signing(sitting)])
-  challenge = narrator.challenge_line(sitting) else return answer
-  answer + unwrapped([challenge], Style { bold: true })
+// A finished game's challenge. It's never wrapped, so that it can be copied.
+pub fn invitation(sitting: Sitting) -> List<Line> {
+  text = narrator.invitation(sitting.game, sitting.name) else return []
+  [[Run { text, style: bold }]]
 }
 
 pub fn say(paragraphs: [Text], style: Style = Style {}) -> List<Line> {
@@ -110,7 +111,5 @@ pub fn say(paragraphs: [Text], style: Style = Style {}) -> List<Line> {
 
   lines
 }
-
-fn unwrapped(lines: [Text], style: Style) -> List<Line> { lines.map(text => [Run { text, style }]) }
 
 fn verbatim(block: Str) -> List<Line> { block.split('\n').map(text => [Run { text }]) }
