@@ -1,5 +1,6 @@
 // Catch Your Own Soup. This is the only module that reads or prints.
 import cli
+import colors { ColorSupport }
 import io
 import terminal
 import extra/tui
@@ -7,7 +8,6 @@ import ./challenges
 import ./commands { Command }
 import ./names
 import ./narrator
-import ./picture
 import ./screen { Line }
 import ./sittings { Sitting }
 import ./starts
@@ -55,12 +55,8 @@ fn read_command(edit input: io.Reader) -> Command {
   typing.parse(line.utf8_lossy().trim_prefix(mark))
 }
 
-fn print(lines: [Line]) {
-  palette = terminal.palette(:output)
-  for line in lines {
-    runs = if palette is :ansi16 { line.map(run => picture.for_16_colors(run)) } else { line }
-    Console.print(tui.format_runs(runs, palette))
-  }
+fn print(lines: [Line], palette: ColorSupport) {
+  for line in lines { Console.print(tui.format_runs(line, palette)) }
 }
 
 fn main() -> u8 {
@@ -70,11 +66,12 @@ fn main() -> u8 {
     return cli.report(cli.invalid("soup", "{reason}"))
   }
 
-  var sitting = Sitting.new(game), input = io.stdin()
-  print(screen.welcome() + screen.board(sitting, narrator.ticket(sitting.game)))
+  palette = terminal.palette(:output)
+  var sitting = Sitting.new(game, palette), input = io.stdin()
+  print(screen.welcome() + screen.board(sitting, narrator.ticket(sitting.game)), palette)
   loop {
     command = read_command(edit input) catch e { return io.report(2, "soup: {e}") }
-    print(commands.answer(edit sitting, command, fresh_number()))
+    print(commands.answer(edit sitting, command, fresh_number()), palette)
     if command is :quit { return 0 }
   }
 }

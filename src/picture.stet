@@ -1,4 +1,5 @@
 // Draws the map. Each tile is three characters wide, and reads the same without its colors.
+import colors { ColorSupport }
 import extra/tui { Run, Style }
 import ./arcs
 import ./courier { Courier, Flight }
@@ -10,6 +11,7 @@ pub data Scene {
   names: [Text],  // of the customers, three letters each
   splats: List<Point> = [],
   ghost: Courier? = none,
+  palette: ColorSupport = :ansi256,
 }
 
 // These are from the 256-color palette.
@@ -43,11 +45,11 @@ fn cell(text: Str, ink: Paint, ground: Paint) -> Run {
   }
 }
 
-// With 16 colors, the marker's gold would come out as the yellow of a hatch and of half the floor.
-// So there it's gold on black, which no other tile has even where bright backgrounds are shown dim.
-pub fn for_16_colors(run: Run) -> Run {
-  is_marker = run.style.background == :numbered(Paint.gold.code)
-  if is_marker { cell(run.text, :gold, :ink) } else { run }
+// Draws the marker in gold. With 16 colors, that would come out as the yellow of a hatch and of
+// half the floor. So there it's gold on black, which no other tile has even where bright
+// backgrounds are shown dim.
+fn marker_cell(text: Str, ink: Paint, palette: ColorSupport) -> Run {
+  if palette is :ansi16 { cell(text, :gold, :ink) } else { cell(text, ink, :gold) }
 }
 
 // How a count reads on the map, as in " X4" or "X12".
@@ -154,10 +156,12 @@ pub fn draw(scene: Scene) -> List<List<Run>> {
     rows[flight.landing.y][flight.landing.x] = draw_preview(flight, throws)
   }
 
-  if scene.courier.soup is :flying(flight) { draw_flight(edit rows, scene.palace, flight) }
+  if scene.courier.soup is :flying(flight) {
+    draw_flight(edit rows, scene.palace, flight, scene.palette)
+  }
 
   position = scene.courier.position
-  rows[position.y][position.x] = draw_courier(scene.courier)
+  rows[position.y][position.x] = draw_courier(scene.courier, scene.palette)
   rows
 }
 
@@ -255,7 +259,7 @@ fn draw_ghost(edit rows: List<List<Run>>, plan: Palace, ghost: Courier) {
 }
 
 // Draws the soup and its marker.
-fn draw_flight(edit rows: List<List<Run>>, plan: Palace, flight: Flight) {
+fn draw_flight(edit rows: List<List<Run>>, plan: Palace, flight: Flight, palette: ColorSupport) {
   claim reads(rows, flight.landing, label('X', flight.moves_left))
   claim adds_no_count(old rows, rows, flight.landing)
 
@@ -267,17 +271,17 @@ fn draw_flight(edit rows: List<List<Run>>, plan: Palace, flight: Flight) {
   }
 
   rows[flight.landing.y][flight.landing.x] = if courier.is_open_floor(plan.tile(flight.landing)) {
-    cell(countdown("X", flight), :ink, :gold)
+    marker_cell(countdown("X", flight), :ink, palette)
   } else {
     cell(countdown("X", flight), :white, :alarm)
   }
 }
 
-fn draw_courier(state: Courier) -> Run {
+fn draw_courier(state: Courier, palette: ColorSupport) -> Run {
   match state.soup {
     :in_bowl => cell(`\@/`, :gold, :royal)
     :flying(flight) if flight.landing == state.position =>
-      cell(countdown("@", flight), :royal, :gold)
+      marker_cell(countdown("@", flight), :royal, palette)
     :flying(_) | :spilled => cell("_@_", :white, :royal)
   }
 }

@@ -85,6 +85,7 @@ pub fn board(sitting: Sitting, news: [Text]) -> List<Line> {
     names,
     splats: game.splats(),
     ghost: if game.ghost() is :running(runner) { runner } else { none },
+    palette: sitting.palette,
   }
 
   picture.draw(scene)

@@ -1,22 +1,24 @@
 // All that lasts from starting the program until quitting it.
+import colors { ColorSupport }
 import ./games { Game }
 import ./names { Name }
 
 pub data Sitting {
   game: Game,
-  earlier: List<Game> = [],  // each as it was left by `restart` or `new`, oldest first
-  name: Name? = none,        // the player's own, which signs their challenges
+  earlier: List<Game> = [],        // each as it was left by `restart` or `new`, oldest first
+  name: Name? = none,              // the player's own, which signs their challenges
+  palette: ColorSupport = :plain,  // the colors that their terminal can show
 }
 
-pub fn Sitting.new(take game: Game) -> Sitting {
+pub fn Sitting.new(take game: Game, palette: ColorSupport = :plain) -> Sitting {
   claim result.game == game and result.earlier.is_empty() and result.name is none
 
-  Sitting { game }
+  Sitting { game, palette }
 }
 
 // Whether the player has left the game that they had `before`, and nothing else has changed.
 pub spec fn Sitting.has_moved_on(self, before: Sitting) -> Bool {
-  @earlier == before.earlier + [before.game] and @name == before.name
+  @earlier == before.earlier + [before.game] and @name == before.name and @palette == before.palette
 }
 
 // Leaves the game for another, from which undo leads back.
