@@ -1,4 +1,4 @@
-// One attempt at a race: the moves made so far, the score, and the way back.
+// One attempt at a race: the moves made so far, the score, and the ghost to keep up with.
 import ./courier { Courier, Event, Move, Refusal, Turn }
 import ./menu { Menu }
 import ./names { Name }
@@ -181,8 +181,8 @@ pub fn Game.ghost(self) -> Ghost {
   if not @is_ghost_shown or @courier().is_finished() { return :absent }
 
   run = @friend?.run else @race.rival
-  if @moves() >= run.turns.size { return :finished }
-  :running(run.turns[..@moves()].last()?.courier else Courier.new(@race.palace))
+  if @moves() >= run.route.size { return :finished }
+  :running(run.courier_after(@race.palace, @moves()))
 }
 
 // Any finished game is accepted as a challenge, with the same moves and spills.

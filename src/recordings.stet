@@ -42,6 +42,15 @@ pub fn record(plan: Palace, route: [Move]) -> Recording {
   Recording { route, turns }
 }
 
+pub fn Recording.courier_after(self, plan: Palace, moves: Size) -> Courier {
+  require moves <= @turns.size
+  claim if runs.is_record(plan, @route, @turns) {
+    runs.last_turn(plan, @route[..moves])?.courier == result
+  }
+
+  @turns[..moves].last()?.courier else Courier.new(plan)
+}
+
 pub fn Recording.spills(self) -> Size { @turns.count(turn => turn.event is :spilled(_)) }
 
 pub fn Recording.served_after(self, moves: Size) -> Size {

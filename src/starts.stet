@@ -26,11 +26,8 @@ pub fn start_game(text: Str, fresh_number: Size) -> Game {
 
   if text.has(':') {
     challenge = challenges.parse(text) else fail challenges.Flaw.misspelled
-    Game.against_friend(
-      races.generate(challenge.seed),
-      challenge.route,
-      challenge.name,
-    ) catch flaw {
+    race = races.generate(challenge.seed)
+    Game.against_friend(race, challenge.route, challenge.name) catch flaw {
       fail challenges.Flaw.bad_route(flaw)
     }
   } else {
