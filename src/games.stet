@@ -33,7 +33,7 @@ pub type Game {
       and runs.is_record(@race.palace, friend.run.route, friend.run.turns)
   }
 
-// The run that a challenge asks the player to beat.
+// Whoever sent a challenge, and the run that it asks the player to beat.
 pub data Friend { run: Frozen<Recording>, name: Name? }
 
 // What came of a line of moves.

@@ -61,7 +61,6 @@ fn print(lines: [Line], palette: ColorSupport) {
 
 fn main() -> u8 {
   start = seed_or_challenge() catch e { return cli.report(e) }
-
   game = starts.start_game(names.on_one_line(start), fresh_number()) catch reason {
     return cli.report(cli.invalid("soup", "{reason}"))
   }

@@ -1,4 +1,4 @@
-// These tests run the real main on a simulated machine.
+// These tests run the real main on a simulated machine, which only this file can do.
 import extra/tui
 import server/scenarios { run_command, start_command }
 import ./games { Game }

@@ -11,7 +11,7 @@ import ./solver
 pub type Race {
   pub readonly seed: Seed,
   pub readonly palace: Palace,
-  pub readonly rival: Frozen<Recording>,
+  pub readonly rival: Frozen<Recording>,  // shared by every attempt that undo can return to
   pub readonly best_route: List<Move>,
 }
   claim runs.is_clean(@palace, @rival.route)

@@ -1,5 +1,5 @@
-// What it means to make a whole route from the kitchen. The referee and a game's record are both
-// proved against this, so the rival and the player are held to the same rules.
+// What it means to make a whole route from the kitchen. The referee, a recording and a game are
+// all proved against this, so the rival, a friend and the player are held to the same rules.
 import ./courier { Courier, Move, Turn }
 import ./palace { Customer, Palace, Point }
 

@@ -1,4 +1,4 @@
-// These tests type lines, and judge the answers by nothing but what a player can read in them.
+// The map and the help, as a player sees them in the answers to typed lines.
 import ./helpers { Seen, answer_to, small_sitting, start, type_in }
 import ./palace { Direction, Point }
 import ./races

@@ -1,7 +1,7 @@
 // Reading a seed. shared_seeds.tests pins the games that seeds make.
 import ./commands
 import ./games { Game }
-import ./helpers { misspelled, race_for, see, small_sitting, type_in }
+import ./helpers { race_for, see, small_sitting, type_in }
 
 expect parse("banquet-12", 7) == Seed { course: :banquet, name: "12" }
 expect parse("Snack", 7) == Seed { course: :snack, name: "7" }
